@@ -1,0 +1,28 @@
+import ./plot { Spot }
+
+// A position in inches, or a direction. As on the screen, y points down.
+pub data Vector { x: F64, y: F64 }
+pub Vector is vector
+
+pub fn inches(quarters: Int) -> F64 { F64(quarters) / F64(plot.quarters_per_inch) }
+
+pub fn nearest_quarters(length: F64) -> Int { Int((length * F64(plot.quarters_per_inch)).round()) }
+
+pub fn Vector.at(spot: Spot) -> Vector { Vector { x: inches(spot.x), y: inches(spot.y) } }
+
+pub fn Vector.nearest_spot(self) -> Spot {
+  Spot.nearest(nearest_quarters(@x), nearest_quarters(@y))
+}
+
+pub fn Vector.dot(self, other: Vector) -> F64 { @x * other.x + @y * other.y }
+
+pub fn Vector.length(self) -> F64 { @dot(self).sqrt() }
+
+pub fn Vector.unit(self) -> Vector { self / @length() }
+
+// A quarter turn to the left, as seen from above.
+pub fn Vector.left(self) -> Vector { Vector { x: @y, y: -@x } }
+
+pub fn Vector.turned_right(self, radians: F64) -> Vector {
+  self * radians.cos() - @left() * radians.sin()
+}
