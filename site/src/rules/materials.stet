@@ -1,0 +1,25 @@
+// What the hole is made of, in figures that a volunteer can measure with a ball and a tape.
+import json { Json }
+import ./rail { BendLimit }
+
+// These are in inches. The ball and the cup are golf's own, and a rail is as thick as a 2×4.
+pub const ball_radius = 0.84
+pub const cup_radius = 2.125
+pub const rail_thickness = 1.5
+
+// A ball touches a rail when its center is this far from the rail's center line.
+pub const contact_distance = ball_radius + rail_thickness / 2.0
+
+type Tenths = Decimal(1)
+pub type CarpetRoll = Tenths where 3.0 <= it <= 20.0, "Enter from 3 to 20 feet."
+pub type Rebound = Int where 10 <= it <= 95, "Enter a whole number from 10 to 95."
+pub type CurveLoss = Int where 0 <= it <= 60, "Enter a whole number from 0 to 60."
+
+pub data Materials {
+  carpet_roll: CarpetRoll = 10.0,  // The feet that a ball rolls from 6 ft/s, as off a Stimpmeter.
+  rebound: Rebound = 70,  // The percentage of its speed that a ball keeps in a head-on hit.
+  curve_loss: CurveLoss = 10,  // The percentage that it loses riding a rail round a quarter turn.
+  bend_limit: BendLimit = 24,
+}
+
+pub Materials is Json
