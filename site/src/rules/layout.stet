@@ -1,0 +1,47 @@
+import json { Json }
+import ./arc { Arc }
+import ./materials { Materials, ball_radius, contact_distance, cup_radius }
+import ./plot { Spot }
+import ./rail { Rail }
+import ./vector { Vector }
+
+// Each rail is marked with a letter, on the plan and on the lumber.
+pub const max_rails = 26
+
+pub fn rail_letter(index: Int) -> Text { "{Char(Int('A') + index)}" }
+
+// Everything that decides how a hole plays.
+pub data Layout { rails: List<Rail>, tee: Spot, cup: Spot, materials: Materials = Materials {} }
+  where rails.size <= max_rails
+
+pub Layout is Json
+
+// The positions in `rails` of those that the material won't bend to.
+pub fn Layout.unbuildable(self) -> List<Int> {
+  claim every i, rail in @rails { result.has(i) == rail.is_too_tight(@materials.bend_limit) }
+  claim every i in result { 0 <= i < @rails.size }
+
+  var found = List<Int>()
+  for i, rail in @rails {
+    if rail.is_too_tight(@materials.bend_limit) { found.push(i) }
+  }
+
+  found
+}
+
+// A reason that no putt can be played.
+pub type Obstruction = tee_on_rail | cup_by_rail | tee_in_cup
+
+pub fn Layout.obstruction(self) -> Obstruction? {
+  (tee, cup) = (Vector.at(@tee), Vector.at(@cup))
+  if @has_rail_within(contact_distance, tee) { return :tee_on_rail }
+
+  // This leaves room for a ball on the rim, so none ever bounces while it's over the cup.
+  if @has_rail_within(contact_distance + cup_radius, cup) { return :cup_by_rail }
+  if (cup - tee).length() < cup_radius + ball_radius { return :tee_in_cup }
+  none
+}
+
+fn Layout.has_rail_within(self, distance: F64, point: Vector) -> Bool {
+  @rails.any(rail => Arc(rail).distance_to(point) < distance)
+}
