@@ -10,7 +10,7 @@ pub const rail_thickness = 1.5
 // A ball touches a rail when its center is this far from the rail's center line.
 pub const contact_distance = ball_radius + rail_thickness / 2.0
 
-type Tenths = Decimal(1)
+pub type Tenths = Decimal(1)
 pub type CarpetRoll = Tenths where 3.0 <= it <= 20.0, "Enter from 3 to 20 feet."
 pub type Rebound = Int where 10 <= it <= 95, "Enter a whole number from 10 to 95."
 pub type CurveLoss = Int where 0 <= it <= 60, "Enter a whole number from 0 to 60."

@@ -1,0 +1,37 @@
+import ./layout { Layout }
+import ./materials { Materials }
+import ./plot { Spot }
+import ./rail { Rail }
+
+// All of these are in inches.
+pub fn board(x1: Int, y1: Int, x2: Int, y2: Int, bow: Int = 0) -> Rail {
+  Rail { start: Spot.at_inches(x1, y1), end: Spot.at_inches(x2, y2), bow: bow * 4 }
+}
+
+// A putt of ten feet to the right.
+pub fn ten_footer(rails: [Rail]) -> Layout {
+  Layout { rails, tee: Spot.at_inches(60, 72), cup: Spot.at_inches(180, 72) }
+}
+
+// Generated numbers lean toward zero, so these are scattered over the plot.
+fn scattered(n: u16) -> Spot {
+  Spot { x: (Int(n) * 389 + 500) % 1153, y: (Int(n) * 233 + 300) % 577 }
+}
+
+pub data Tangle { rails: List<(u16, u16, i8)>, tee: u16, cup: u16, materials: Materials }
+
+// Rails that cross and meet at any angle, inside four that go round the plot.
+pub fn Tangle.layout(self) -> Layout {
+  var rails: List<Rail> = [
+    board(0, 0, 288, 0), board(288, 0, 288, 144), board(288, 144, 0, 144), board(0, 144, 0, 0),
+  ]
+  for (start, end, bow) in @rails {
+    if Rail.between(scattered(start), scattered(end), Int(bow) * 3) is some(rail) {
+      rails.push(rail)
+    }
+  }
+
+  rails.truncate(layout.max_rails)
+  (tee, cup) = (scattered(@tee +% 1000), scattered(@cup +% 2000))
+  Layout { rails, tee, cup, materials: @materials }
+}
