@@ -1,0 +1,99 @@
+// Fires the whole fan, and rates the hole.
+import ./cup { Outcome }
+import ./green { Aim, Green, aim_count }
+import ./layout { Layout }
+import ./route { Route }
+import ./runs { Run, all_drop, widest_run }
+import ./speed { Strength, strength_count }
+
+pub const putt_count = aim_count * strength_count
+
+pub data Putt { aim: Aim, strength: Strength }
+
+// A run of aims that all drop at one strength.
+pub data Opening { strength: Strength = 0, run: Run = Run {} }
+
+pub fn Opening.aims(self) -> List<Aim> {
+  List.filled_by(@run.size, i => (@run.start + i) % aim_count)
+}
+
+pub fn Opening.middle(self) -> Putt {
+  Putt { aim: (@run.start + @run.size / 2) % aim_count, strength: @strength }
+}
+
+// There's a row for each strength, which has an outcome for each aim.
+pub data Survey { rows: List<List<Outcome>>, drop_count: Int, widest: Opening }
+
+// Returns none if the layout has an obstruction.
+pub fn Survey.of(layout: Layout) -> Survey? {
+  claim if result is some(survey) {
+    survey.drop_count == survey.rows.sum(row => row.count(outcome => outcome is :drops))
+      and is_widest(survey.widest, survey.rows)
+  }
+
+  rows = fire_fan(try Green.of(layout))
+  drop_count = rows.sum(row => row.count(outcome => outcome is :drops))
+  Survey { drop_count, widest: widest_opening(rows), rows }
+}
+
+// The prover accepts this only if nothing but the layout can change the answer.
+pub proof fn same_layout_same_count(a: Layout, b: Layout) {
+  require a == b
+
+  claim Survey.of(a)?.drop_count == Survey.of(b)?.drop_count
+}
+
+fn fire_fan(green: Green) -> List<List<Outcome>> {
+  claim result.size == strength_count
+  claim every strength, row in result {
+    row.size == aim_count and every aim, outcome in row {
+      outcome == cup.outcome(Route(green, aim).crossings(), strength)
+    }
+  }
+
+  crossings = List.filled_by(aim_count, aim => Route(green, aim).crossings())
+  List.filled_by(strength_count, strength => crossings.map(met => cup.outcome(met, strength)))
+}
+
+spec fn is_widest(opening: Opening, rows: [List<Outcome>]) -> Bool {
+  opening.strength < rows.size
+    and all_drop(rows[opening.strength], opening.run)
+    and every row in rows {
+      every run: Run {
+        if all_drop(row, run) { run.size <= opening.run.size }
+      }
+    }
+}
+
+// A tie goes to the softer putt.
+fn widest_opening(rows: [List<Outcome>]) -> Opening {
+  require rows.size == strength_count
+  claim is_widest(result, rows)
+
+  var widest = Opening {}
+  for strength, row in rows {
+    run = widest_run(row)
+    if run.size > widest.run.size { widest = Opening { strength, run } }
+  }
+
+  widest
+}
+
+pub table Rating | title: Str | advice: Str {
+  no_ace         | "No ace"   | "No putt in the fan drops. Open a line to the cup, or try a faster carpet."
+  fluke          | "Fluke"    | "A hole in one takes luck. This is the hole to put a prize on."
+  tough          | "Tough"    | "A steady hand will ace it now and then."
+  fair           | "Fair"     | "Players who find the line will be rewarded."
+  friendly       | "Friendly" | "There's room for a wobbly aim, so expect plenty of cheering."
+  giveaway       | "Giveaway" | "The hole does the aiming. This suits the youngest players."
+}
+
+// A run's size is in quarters of a degree, so the steps are at 1°, 3°, 6° and 12°.
+pub table rating(run_size: Size) -> Rating {
+  0       => :no_ace
+  1..=3   => :fluke
+  4..=11  => :tough
+  12..=23 => :fair
+  24..=47 => :friendly
+  else    => :giveaway
+}
