@@ -13,4 +13,12 @@
   --red: #dc2626;
 }
 
-body { background: var(--desk); }
+html, body { background: var(--desk); }
+
+.panel {
+  padding: 0.75rem 1rem;
+  border: 1px solid var(--border);
+  border-radius: 14px;
+  background: var(--card);
+}
+.panel h2 { margin: 0; font-size: 1.15rem; }

@@ -1,5 +1,9 @@
 import ./views/plan { Plan }
+import ./views/scorecard { Scorecard }
 
 view Page() {
-  <main><Plan/></main>
+  <main>
+    <div class="stage"><Plan/></div>
+    <aside><Scorecard/></aside>
+  </main>
 }

@@ -1,4 +1,5 @@
 import test_tabs { css, open_tab }
+import ./page_helpers { score }
 
 with test_tabs
 
@@ -12,4 +13,11 @@ test "the plan draws the rails, the tee and the cup where they are" {
   rails = try tab.attribute(css("#plan .rail-edges"), "d")
   expect rails.starts_with("M22 74A154.0333 154.0333 0 0 1 266 74")
   expect rails.contains("M218 111A92.5 92.5 0 0 0 70 111")
+}
+
+// patterns.tests pins the same count in native code, and this runs as JavaScript.
+test "the first hole is rated, and its widest run is drawn" {
+  tab = open_tab("/")
+  expect score(tab) == ["Friendly", "9.75°", "336 of 36,000", "22.25° left of the cup", "9.5 ft/s"]
+  expect tab.count(css("#plan .widest")) == 39
 }

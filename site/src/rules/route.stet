@@ -7,7 +7,6 @@ import ./green { Aim, Green }
 import ./materials { cup_radius }
 import ./plot
 import ./speed { Slowing, hardest }
-import ./vector { Vector }
 
 // This is enough to ride about ten times round a full circle.
 const max_legs = 1000

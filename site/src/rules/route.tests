@@ -3,6 +3,7 @@ import ./helpers { Tangle, board, ten_footer }
 import ./layout { Layout }
 import ./materials { Materials, contact_distance }
 import ./plot { Spot }
+import ./vector { Vector }
 import ./rail
 
 fn ends_at(leg: Leg, x: F64, y: F64) -> Bool {

@@ -17,11 +17,11 @@ pub view Ground() {
     <rect width={width_inches} height={depth_inches}/>
     for x in 0..=width_inches by 12 {
       <path d="M{x} -1.5V{depth_inches}"/>
-      if x % 24 == 0 { <text x={x} y="-4.2">"{x / 12}′"</text> }
+      if x % 24 == 0 { <text x={x} y="-4.2">"{x / 12}'"</text> }
     }
     for y in 0..=depth_inches by 12 {
       <path d="M-1.5 {y}H{width_inches}"/>
-      if y % 24 == 0 and y > 0 { <text x="-5" y={y}>"{y / 12}′"</text> }
+      if y % 24 == 0 and y > 0 { <text x="-5" y={y}>"{y / 12}'"</text> }
     }
   </g>
 }

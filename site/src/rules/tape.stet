@@ -1,0 +1,36 @@
+// Measurements, written as they're read from a tape or a protractor.
+import ./green { Aim, aims_per_degree, straight_at_cup }
+import ./speed { Strength, launch_speed }
+
+const fractions: List<Text> = ["", "⅛", "¼", "⅜", "½", "⅝", "¾", "⅞"]
+const eighths_per_foot = 12 * 8
+
+fn nearest_eighths(inches: F64) -> Size { Int((max(inches, 0.0) * 8.0).round()) }
+
+fn in_inches(eighths: Size) -> Text {
+  whole = if 0 < eighths < 8 { "" } else { "{eighths / 8}" }
+  "{whole}{fractions[eighths % 8]}\""
+}
+
+// Such as 55⅝".
+pub fn short(inches: F64) -> Text { in_inches(nearest_eighths(inches)) }
+
+// Such as 4' 7⅝".
+pub fn long(inches: F64) -> Text {
+  eighths = nearest_eighths(inches)
+  if eighths < eighths_per_foot { return in_inches(eighths) }
+  "{eighths / eighths_per_foot}' {in_inches(eighths % eighths_per_foot)}"
+}
+
+// The angle that this many aims cover.
+pub fn degrees(aims: Int) -> Text { "{F64(aims) / F64(aims_per_degree)}°" }
+
+pub fn aim(aim: Aim) -> Text {
+  turn = aim - straight_at_cup
+  if turn == 0 { return "straight at the cup" }
+  "{degrees(turn.abs())} {if turn < 0 { "left" } else { "right" }} of the cup"
+}
+
+pub fn speed(inches_a_second: F64) -> Text { "{(inches_a_second / 12.0).round_to(1)} ft/s" }
+
+pub fn strength(strength: Strength) -> Text { speed(launch_speed(strength)) }
