@@ -1,5 +1,6 @@
 // The shape of a rail's center line, in inches. The drawing, the ball and the build sheet all take
 // it from here, so they can't disagree about where a rail is.
+import ./plot { depth_inches, width_inches }
 import ./rail { Rail }
 import ./vector { Vector, inches }
 
@@ -64,4 +65,15 @@ pub fn Arc.distance_to(self, point: Vector) -> F64 {
 
   circle = @circle else return (point - @start).dot(@forward.left()).abs()
   ((point - circle.center).length() - circle.radius).abs()
+}
+
+// A rail's ends are always on the plot, so only the four extremes of its circle can be off it.
+pub fn Arc.is_on_plot(self) -> Bool {
+  circle = @circle else return true
+  [(1.0, 0.0), (-1.0, 0.0), (0.0, 1.0), (0.0, -1.0)].all(((x, y)) => {
+    extreme = circle.center + Vector { x, y } * circle.radius
+    (across, down) = (extreme.x.round_to(3), extreme.y.round_to(3))
+    is_on = 0.0 <= across <= F64(width_inches) and 0.0 <= down <= F64(depth_inches)
+    is_on or not @is_beside(extreme)
+  })
 }
