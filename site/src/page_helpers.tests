@@ -5,3 +5,19 @@ pub fn score(tab: BrowserTab) -> List<Text> {
   wait(100ms)
   tab.texts(css("#scorecard :is(h2, strong, dd)"))
 }
+
+// These two take places on the plan, in inches.
+pub fn hold(tab: BrowserTab, from: (F64, F64), to: (F64, F64)) {
+  tab.point_at(css("#plan"), from.0, from.1)
+  tab.pointer_down()
+  tab.point_at(css("#plan"), to.0, to.1)
+}
+
+pub fn drag(tab: BrowserTab, from: (F64, F64), to: (F64, F64)) {
+  hold(tab, from, to)
+  tab.pointer_up()
+}
+
+pub fn is_at(tab: BrowserTab, knob: Str, x: F64, y: F64) -> Bool {
+  tab.attribute(css(".knob[aria-label='{knob}']"), "transform") == "translate({x} {y})"
+}

@@ -1,4 +1,6 @@
-#plan { display: block; width: 100%; user-select: none; }
+#plan { display: block; width: 100%; background: var(--card); user-select: none; touch-action: none; outline: none; }
+.dragging { cursor: grabbing; }
+.frame { overflow: hidden; border: 1px solid var(--border); border-radius: 14px; }
 
 /* The strips are where a ball's center can go, so a wide pen takes them to the rails. */
 .carpet { fill: none; stroke: var(--carpet); stroke-width: 4.4; stroke-linecap: round; }

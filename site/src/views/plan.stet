@@ -1,16 +1,49 @@
 // The hole from above.
+import extra/zoomable { Zoomable }
 import ../state/workshop
+import ./knobs { Knobs, nudge_by_key, pointer_place }
 import ./paths
 import ./putts { Trails }
 import ./scenery { Cup, Ground, Rails, Tee }
 
+// The whole drawing follows a drag, since a stake's own knob goes when it joins another.
 pub view Plan() {
-  <svg id="plan" viewBox={scenery.view_box} role="group" aria-label="Plan of the hole">
-    <Ground/>
-    <path class="carpet" d={paths.over(workshop.carpet)}/>
-    <Trails/>
-    <Rails layout={workshop.layout}/>
-    <Tee spot={workshop.layout.tee}/>
-    <Cup spot={workshop.layout.cup}/>
-  </svg>
+  <Zoomable label="Plan of the hole" most={4.0} class="frame">
+    <svg
+      id="plan"
+      viewBox={scenery.view_box}
+      tabindex="-1"
+      class.dragging={workshop.is_dragging}
+      on.pointerdown={press(event)}
+      on.pointermove={follow(event)}
+      on.pointerup={workshop.release(event.id)}
+      on.pointercancel={workshop.cancel_drag()}
+      on.keydown={nudge_by_key(event)}
+    >
+      <Ground/>
+      <path class="carpet" d={paths.over(workshop.carpet)}/>
+      <Trails/>
+      <Rails layout={workshop.layout}/>
+      <Tee spot={workshop.layout.tee}/>
+      <Cup spot={workshop.layout.cup}/>
+      <Knobs/>
+    </svg>
+  </Zoomable>
+}
+
+// A press that no knob took is left to pan the picture.
+fn press(event: PointerEvent) {
+  if workshop.is_dragging { event.stop_propagation() } else { workshop.select(none) }
+}
+
+fn follow(event: PointerEvent) {
+  workshop.drag_to(event.id, pointer_place(event), F64(scenery.view_width) / event.width)
+}
+
+// A button that's let go in another window is never reported.
+task drop_on_blur {
+  loop {
+    await Window.wait_for(["blur"])
+    workshop.cancel_drag()
+  }
 }

@@ -1,0 +1,50 @@
+// The bar along the top of the page, and the keyboard's shortcuts.
+import icons { Icon }
+import widgets/shortcuts { Command }
+import ../state/workshop
+
+type Shortcut = undo | redo | let_go
+
+const commands: List<Command<Shortcut>> = [
+  Command { id: :undo, label: "Undo", keys: "mod+z" },
+  Command { id: :redo, label: "Redo", keys: "mod+shift+z" },
+  Command { id: :let_go, label: "Cancel a drag", keys: "escape" },
+]
+
+var listener = shortcuts.Listener()
+
+pub fn run_shortcut(event: KeyEvent) {
+  shortcut = @listener.press(event, commands) else return
+  match shortcut {
+    :undo => workshop.step_back()
+    :redo => workshop.step_forward()
+    :let_go => workshop.cancel_drag()
+  }
+}
+
+pub view Toolbar() {
+  <header>
+    <h1><Icon name={icons.land_plot}/>"Mini Golf Bank Shots"</h1>
+    <p>"Bend the rails before you cut the lumber."</p>
+    <div class="tools">
+      <button
+        class="ghost icon"
+        aria-label="Undo"
+        data-tip="Undo"
+        disabled={not workshop.can_undo}
+        on.click={workshop.step_back()}
+      >
+        <Icon name={icons.undo_2}/>
+      </button>
+      <button
+        class="ghost icon"
+        aria-label="Redo"
+        data-tip="Redo"
+        disabled={not workshop.can_redo}
+        on.click={workshop.step_forward()}
+      >
+        <Icon name={icons.redo_2}/>
+      </button>
+    </div>
+  </header>
+}
