@@ -1,14 +1,20 @@
 import widgets/tooltips { Tooltips }
+import ./views/materials_form { MaterialsForm }
 import ./views/plan { Plan }
 import ./views/scorecard { Scorecard }
 import ./views/toolbar { Toolbar, run_shortcut }
+import ./views/warnings { Warnings }
 
 view Page() {
   <div on.keydown={run_shortcut(event)}>
     <Toolbar/>
     <main>
       <div class="stage"><Plan/></div>
-      <aside><Scorecard/></aside>
+      <aside>
+        <Scorecard/>
+        <Warnings/>
+        <MaterialsForm/>
+      </aside>
     </main>
     <Tooltips/>
   </div>

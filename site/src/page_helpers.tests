@@ -21,3 +21,8 @@ pub fn drag(tab: BrowserTab, from: (F64, F64), to: (F64, F64)) {
 pub fn is_at(tab: BrowserTab, knob: Str, x: F64, y: F64) -> Bool {
   tab.attribute(css(".knob[aria-label='{knob}']"), "transform") == "translate({x} {y})"
 }
+
+pub fn enter(tab: BrowserTab, field: Str, text: Str) {
+  tab.type(field, text)
+  tab.press("enter")
+}

@@ -45,3 +45,10 @@ pub fn Layout.obstruction(self) -> Obstruction? {
 fn Layout.has_rail_within(self, distance: F64, point: Vector) -> Bool {
   @rails.any(rail => Arc(rail).distance_to(point) < distance)
 }
+
+// Flattens each unbuildable rail just enough.
+pub fn Layout.eased(self) -> Layout {
+  claim every rail in result.rails { not rail.is_too_tight(result.materials.bend_limit) }
+
+  Layout { ..self, rails: @rails.map(rail => rail.eased(@materials.bend_limit)) }
+}
