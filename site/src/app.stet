@@ -1,4 +1,6 @@
+import widgets/toasts { ToastList }
 import widgets/tooltips { Tooltips }
+import ./views/inspector { Inspector }
 import ./views/materials_form { MaterialsForm }
 import ./views/plan { Plan }
 import ./views/scorecard { Scorecard }
@@ -9,13 +11,17 @@ view Page() {
   <div on.keydown={run_shortcut(event)}>
     <Toolbar/>
     <main>
-      <div class="stage"><Plan/></div>
+      <div class="stage">
+        <Plan/>
+        <Inspector/>
+      </div>
       <aside>
         <Scorecard/>
         <Warnings/>
         <MaterialsForm/>
       </aside>
     </main>
+    <ToastList/>
     <Tooltips/>
   </div>
 }

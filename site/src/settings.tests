@@ -19,11 +19,10 @@ test "each figure that's entered reaches the fan" {
 
 test "a figure that's out of range or missing changes nothing" {
   tab = open_tab("/")
-  enter(
-    tab,
-    each("Carpet roll", "Rail rebound", "Rail drag", "Tightest bend"),
-    each("-1", "999", ""),
-  )
+  for field in ["Carpet roll", "Rail rebound", "Rail drag", "Tightest bend"] {
+    for text in ["-1", "999", ""] { enter(tab, field, text) }
+  }
+
   expect score(tab)[2] == "336 of 36,000" and tab.is_disabled("Undo")
 }
 

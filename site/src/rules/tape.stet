@@ -22,6 +22,9 @@ pub fn long(inches: F64) -> Text {
   "{eighths / eighths_per_foot}' {in_inches(eighths % eighths_per_foot)}"
 }
 
+// A radius is rounded down, so that one which is just too tight never reads as the limit itself.
+pub fn radius(inches: F64) -> Text { long((inches * 8.0).floor() / 8.0) }
+
 // The angle that this many aims cover.
 pub fn degrees(aims: Int) -> Text { "{F64(aims) / F64(aims_per_degree)}°" }
 

@@ -4,6 +4,8 @@ expect long(0.0) == `0"` and long(0.26) == `¼"` and short(-1e-12) == `0"`
 // Rounding carries into the inches and the feet.
 expect long(23.95) == `2' 0"` and long(6.99) == `7"` and long(12.5) == `1' ½"`
 
+expect radius(23.99) == `1' 11⅞"` and radius(24.0) == `2' 0"`
+
 expect degrees(39) == "9.75°" and degrees(8) == "2°"
 expect aim(719) == "0.25° left of the cup" and aim(1080) == "90° right of the cup"
 expect aim(720) == "straight at the cup"

@@ -17,14 +17,16 @@ const least_drag = 3.0
 var settled = Pattern.rainbow.layout()
 var history = undo.History<Layout>.new()
 var drag: Drag? = none
-
-pub var selected: Handle? = none
+var chosen: Handle? = none
 
 pub live layout = @drag?.draft else @settled
 pub live carpet = Carpet(@layout)
 pub live is_dragging = @drag is not none
 pub live can_undo = @history.can_undo()
 pub live can_redo = @history.can_redo()
+
+// The stakes are numbered differently while one is held over another.
+pub live selected: Handle? = if knobs(@layout) == knobs(@settled) { @chosen } else { none }
 
 // Makes a change as one step that can be undone.
 pub fn set_layout(next: Layout) {
@@ -49,10 +51,12 @@ pub fn step_forward() {
 // A handle is a position in a list, so it means something else once rails or stakes come or go.
 fn after_change(before: Layout) {
   @drag = none
-  if knobs(before) != knobs(@settled) { @selected = none }
+  if knobs(before) != knobs(@settled) { @chosen = none }
 }
 
-pub fn select(handle: Handle?) { @selected = handle }
+pub fn select(handle: Handle?) {
+  if not @is_dragging { @chosen = handle }
+}
 
 // Returns false if there's no room for the move.
 pub fn nudge(handle: Handle, offset: Vector) -> Bool {
@@ -61,7 +65,7 @@ pub fn nudge(handle: Handle, offset: Vector) -> Bool {
 
   // A stake that lands on another may get a new number.
   if handle is :stake(_) {
-    @selected = stakes(@settled).find(target).map(i => Handle.stake(i))
+    @chosen = stakes(@settled).find(target).map(i => Handle.stake(i))
   }
 
   true
@@ -69,7 +73,7 @@ pub fn nudge(handle: Handle, offset: Vector) -> Bool {
 
 pub fn grab(handle: Handle, pointer: Int, origin: Vector) {
   if @is_dragging { return }
-  @selected = handle
+  @chosen = handle
   @drag = Drag { handle, pointer, origin }
 }
 

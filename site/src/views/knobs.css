@@ -1,6 +1,6 @@
 .grip { fill: none; stroke: transparent; stroke-width: 5; stroke-linecap: round; cursor: move; }
-.grip:hover { stroke: #38bdf82e; }
-.grip.selected { stroke: #38bdf855; }
+.grip:hover { stroke: #38bdf855; }
+.grip.selected { stroke: #7dd3fcc0; }
 
 .knob { cursor: grab; outline: none; }
 .halo { fill: transparent; stroke-width: 0.5; }

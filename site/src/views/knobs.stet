@@ -5,7 +5,8 @@ import ../rules/vector { Vector }
 import ../state/workshop
 import ./paths
 
-pub view Knobs() {
+// These go under the rails, and light them up.
+pub view Grips() {
   for i, rail in workshop.layout.rails key i {
     <path
       class="grip"
@@ -14,6 +15,9 @@ pub view Knobs() {
       on.pointerdown={grab(:board(i), event)}
     />
   }
+}
+
+pub view Knobs() {
   for handle in handles.knobs(workshop.layout) key handle.title() {
     <Knob handle={handle} position={handle.position(workshop.layout)}/>
   }
@@ -28,7 +32,8 @@ view Knob(handle: Handle, position: Vector) {
     role="button"
     tabindex="0"
     aria-label={if handle is :bend(_) { "{handle.title()} bend" } else { handle.title() }}
-    on.focus={if not workshop.is_dragging { workshop.select(handle) }}
+    on.focus={workshop.select(handle)}
+    on.keydown={workshop.select(handle)}
     on.pointerdown={grab(handle, event)}
   >
     <circle class="halo" r="5.5"/>

@@ -1,7 +1,7 @@
 // The hole from above.
 import extra/zoomable { Zoomable }
 import ../state/workshop
-import ./knobs { Knobs, nudge_by_key, pointer_place }
+import ./knobs { Grips, Knobs, nudge_by_key, pointer_place }
 import ./paths
 import ./putts { Trails }
 import ./scenery { Cup, Ground, Rails, Tee }
@@ -23,6 +23,7 @@ pub view Plan() {
       <Ground/>
       <path class="carpet" d={paths.over(workshop.carpet)}/>
       <Trails/>
+      <Grips/>
       <Rails layout={workshop.layout}/>
       <Tee spot={workshop.layout.tee}/>
       <Cup spot={workshop.layout.cup}/>

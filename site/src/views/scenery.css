@@ -5,6 +5,8 @@ text { text-anchor: middle; dominant-baseline: central; }
 .ground path { stroke: var(--grid); stroke-width: 0.2; }
 .ground text { fill: var(--muted-foreground); font-size: 3.3px; }
 
+.rail, .rail-edges, .tee, .cup { pointer-events: none; }
+
 .rail-edges { stroke: #4a2f14; stroke-width: 2.3; }
 .board { stroke: #e6b877; }
 .rail text {

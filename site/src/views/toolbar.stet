@@ -2,13 +2,16 @@
 import icons { Icon }
 import widgets/shortcuts { Command }
 import ../state/workshop
+import ./inspector { remove_selected_rail }
 
-type Shortcut = undo | redo | let_go
+type Shortcut = undo | redo | let_go | remove_rail
 
 const commands: List<Command<Shortcut>> = [
   Command { id: :undo, label: "Undo", keys: "mod+z" },
   Command { id: :redo, label: "Redo", keys: "mod+shift+z" },
   Command { id: :let_go, label: "Cancel a drag", keys: "escape" },
+  Command { id: :remove_rail, label: "Remove the rail", keys: "delete" },
+  Command { id: :remove_rail, label: "Remove the rail", keys: "backspace" },
 ]
 
 var listener = shortcuts.Listener()
@@ -19,6 +22,7 @@ pub fn run_shortcut(event: KeyEvent) {
     :undo => workshop.step_back()
     :redo => workshop.step_forward()
     :let_go => workshop.cancel_drag()
+    :remove_rail => remove_selected_rail()
   }
 }
 

@@ -1,0 +1,62 @@
+import test_tabs { css, open_tab }
+import ./page_helpers { enter, is_at, score }
+
+with test_tabs
+
+const gap_warning = "There's a gap in the rails. A ball that leaves the plot is a miss."
+
+// survey.tests works these figures out by hand.
+test "with the rails gone, a ten-foot putt gets the score that's expected" {
+  tab = open_tab("/")
+  expect not tab.is_visible(gap_warning)
+  for _ in 0..4 { tab.press_in("Rail A bend", "delete") }
+  tab.focus("Cup")
+  enter(tab, "From left", "172")
+  enter(tab, "From top", "90")
+  expect score(tab) == ["Tough", "1.75°", "20 of 36,000", "straight at the cup", "6 ft/s"]
+  expect tab.is_visible(gap_warning)
+}
+
+test "a hole that can't be played says why, and shows no putts" {
+  tab = open_tab("/")
+  tab.focus("Tee")
+  enter(tab, "From left", "144")
+  enter(tab, "From top", "15")
+  expect score(tab) == ["Not playable"] and tab.count(css("#plan .trails")) == 0
+  expect tab.is_visible("The ball doesn't fit on the tee. Move the tee away from the rail.")
+}
+
+test "a rail is added, bent by its figure, split and removed" {
+  tab = open_tab("/")
+  tab.click("Add a rail")
+  facts = css("#inspector :is(h2, .facts span)")
+  expect tab.texts(facts) == ["Rail E", `2' 0" long`, "straight"]
+
+  // That's a radius of 15 inches, and a length of 30 × asin(0.8).
+  enter(tab, "Bow", "6")
+  expect tab.texts(facts) == ["Rail E", `2' 3⅞" long`, `1' 3" radius`]
+  expect tab.is_visible("Unbuildable. Rail E is bent tighter than a 24-inch radius.")
+  tab.click("Split")
+  expect tab.texts(css("#plan .unbuildable text")) == ["E", "F"]
+  tab.focus("Rail F bend")
+  tab.click("Remove")
+  tab.press("delete")
+  expect tab.texts(css("#plan .rail text")) == ["A", "B", "C", "D", "E"]
+}
+
+test "undoing a new rail lets go of it" {
+  tab = open_tab("/")
+  tab.click("Add a rail")
+  tab.click("Undo")
+  expect tab.count(css("#inspector h2")) == 0 and tab.count(css("#plan .rail")) == 4
+}
+
+test "a bow that would leave the plot is refused, and Backspace in its field removes no rail" {
+  tab = open_tab("/")
+  tab.focus("Rail A bend")
+  enter(tab, "Bow", "75")
+  expect tab.is_visible("That would take a rail off the plot, or make one too short.")
+  expect tab.value("Bow") == "60"
+  tab.press_in("Bow", "backspace")
+  expect is_at(tab, "Rail A bend", 144.0, 14.0)
+}

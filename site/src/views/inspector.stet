@@ -1,0 +1,121 @@
+// The strip under the plan, which has the exact figures of whatever is selected.
+import icons { Icon }
+import widgets/toasts
+import ../rules/arc { Arc }
+import ../rules/carpentry
+import ../rules/handles { Handle }
+import ../rules/layout { max_rails }
+import ../rules/plot { depth_inches, width_inches }
+import ../rules/tape
+import ../rules/vector { Vector, nearest_quarters }
+import ../state/workshop
+
+type FromLeft = F64 where 0.0 <= it <= F64(width_inches), "Enter from 0 to 288 inches."
+type FromTop = F64 where 0.0 <= it <= F64(depth_inches), "Enter from 0 to 144 inches."
+type BowInches = F64 where it.abs() <= F64(width_inches), "Enter from -288 to 288 inches."
+
+pub view Inspector() {
+  <section id="inspector" class="panel" aria-label="Selection" tabindex="-1">
+    if workshop.selected is some(handle) {
+      <h2>{handle.title()}</h2>
+      match handle {
+        :bend(index) | :board(index) => <RailFields key={index} index={index}/>
+        :tee | :cup | :stake(_) => <PlaceFields key={handle.title()} handle={handle}/>
+      }
+    } else {
+      <p class="muted">
+        "Drag "
+        <span class="bend" role="img" aria-label="a round knob"></span>
+        " to bend a rail, and "
+        <span class="stake" role="img" aria-label="a square stake"></span>
+        " to move its end. The tee and the cup move too."
+      </p>
+    }
+    <button class="add" disabled={workshop.layout.rails.size == max_rails} on.click={add_rail()}>
+      <Icon name={icons.plus}/>"Add a rail"
+    </button>
+  </section>
+}
+
+view PlaceFields(handle: Handle) {
+  live place = handle.position(workshop.layout)
+
+  fn move_to(x: F64, y: F64) {
+    if not workshop.nudge(handle, Vector { x, y } - @place) { refuse() }
+  }
+
+  <Inches label="From left">
+    <input
+      aria-label="From left"
+      type="number"
+      step="any"
+      value={FromLeft(@place.x)}
+      on.change={move_to(value, @place.y)}
+    />
+  </Inches>
+  <Inches label="From top">
+    <input
+      aria-label="From top"
+      type="number"
+      step="any"
+      value={FromTop(@place.y)}
+      on.change={move_to(@place.x, value)}
+    />
+  </Inches>
+}
+
+view RailFields(index: Int) {
+  live arc = Arc(workshop.layout.rails[index])
+  live split = carpentry.with_rail_split(workshop.layout, index)
+
+  fn set_bow(bow: F64) {
+    workshop.set_layout(
+      handles.bowed(workshop.layout, index, nearest_quarters(bow)) else return refuse()
+    )
+  }
+
+  <Inches label="Bow">
+    <input
+      aria-label="Bow"
+      type="number"
+      step="any"
+      value={BowInches(@arc.bow)}
+      on.change={set_bow(value)}
+    />
+  </Inches>
+  <p class="facts" class.danger={workshop.layout.unbuildable().has(index)}>
+    <span>"{tape.long(@arc.length())} long"</span>
+    <span>
+      if @arc.circle is some(circle) { "{tape.radius(circle.radius)} radius" } else { "straight" }
+    </span>
+  </p>
+  <button
+    class="ghost"
+    disabled={@split is none}
+    on.click={workshop.set_layout(@split else return)}
+  >
+    <Icon name={icons.scissors}/>"Split"
+  </button>
+  <button class="ghost" on.click={remove_selected_rail()}>
+    <Icon name={icons.trash_2}/>"Remove"
+  </button>
+}
+
+view Inches(label: Str, children: view()) {
+  <label>{label} <span class="input">children() <span>"in"</span></span></label>
+}
+
+fn refuse() {
+  toasts.show("That would take a rail off the plot, or make one too short.", kind: :warning)
+}
+
+fn add_rail() {
+  workshop.set_layout(carpentry.with_new_rail(workshop.layout) else return)
+  workshop.select(:board(workshop.layout.rails.size - 1))
+}
+
+pub fn remove_selected_rail() {
+  if workshop.selected is some(:bend(index) | :board(index)) {
+    workshop.set_layout(carpentry.without_rail(workshop.layout, index))
+  }
+}
