@@ -3,6 +3,7 @@ import widgets/tooltips { Tooltips }
 import ./views/inspector { Inspector }
 import ./views/materials_form { MaterialsForm }
 import ./views/plan { Plan }
+import ./views/putt_map { PuttMap }
 import ./views/scorecard { Scorecard }
 import ./views/toolbar { Toolbar, run_shortcut }
 import ./views/warnings { Warnings }
@@ -14,6 +15,7 @@ view Page() {
       <div class="stage">
         <Plan/>
         <Inspector/>
+        <PuttMap/>
       </div>
       <aside>
         <Scorecard/>

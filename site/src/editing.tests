@@ -1,18 +1,14 @@
 import test_tabs { css, open_tab }
-import ./page_helpers { enter, is_at, score }
+import ./page_helpers { enter, is_at, make_ten_footer, score }
 
 with test_tabs
 
 const gap_warning = "There's a gap in the rails. A ball that leaves the plot is a miss."
 
-// survey.tests works these figures out by hand.
 test "with the rails gone, a ten-foot putt gets the score that's expected" {
   tab = open_tab("/")
   expect not tab.is_visible(gap_warning)
-  for _ in 0..4 { tab.press_in("Rail A bend", "delete") }
-  tab.focus("Cup")
-  enter(tab, "From left", "172")
-  enter(tab, "From top", "90")
+  make_ten_footer(tab)
   expect score(tab) == ["Tough", "1.75°", "20 of 36,000", "straight at the cup", "6 ft/s"]
   expect tab.is_visible(gap_warning)
 }

@@ -26,3 +26,11 @@ pub fn enter(tab: BrowserTab, field: Str, text: Str) {
   tab.type(field, text)
   tab.press("enter")
 }
+
+// Turns the first hole into the open putt whose figures survey.tests works out by hand.
+pub fn make_ten_footer(tab: BrowserTab) {
+  for _ in 0..4 { tab.press_in("Rail A bend", "delete") }
+  tab.focus("Cup")
+  enter(tab, "From left", "172")
+  enter(tab, "From top", "90")
+}

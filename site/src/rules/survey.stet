@@ -1,6 +1,6 @@
 // Fires the whole fan, and rates the hole.
 import ./cup { Outcome }
-import ./green { Aim, Green, aim_count }
+import ./green { Aim, Green, aim_count, straight_at_cup }
 import ./layout { Layout }
 import ./route { Route }
 import ./runs { Run, all_drop, widest_run }
@@ -17,7 +17,12 @@ pub fn Opening.aims(self) -> List<Aim> {
   List.filled_by(@run.size, i => (@run.start + i) % aim_count)
 }
 
+// If nothing drops, this is a middling putt straight at the cup.
 pub fn Opening.middle(self) -> Putt {
+  if @run.size == 0 {
+    return Putt { aim: straight_at_cup, strength: strength_count / 2 }
+  }
+
   Putt { aim: (@run.start + @run.size / 2) % aim_count, strength: @strength }
 }
 
