@@ -6,6 +6,7 @@ import ./views/plan { Plan }
 import ./views/putt_map { PuttMap }
 import ./views/scorecard { Scorecard }
 import ./views/toolbar { Toolbar, run_shortcut }
+import ./views/try_putt { TryPutt }
 import ./views/warnings { Warnings }
 
 view Page() {
@@ -20,6 +21,7 @@ view Page() {
       <aside>
         <Scorecard/>
         <Warnings/>
+        <TryPutt/>
         <MaterialsForm/>
       </aside>
     </main>

@@ -1,5 +1,5 @@
-import test_tabs { css, open_tab, wait }
-import ./page_helpers { make_ten_footer }
+import test_tabs { BrowserTab, becomes_true, css, open_tab, wait }
+import ./page_helpers { enter, make_ten_footer }
 
 with test_tabs
 
@@ -16,4 +16,61 @@ test "the map has a bar for each run that drops, with the softest putts at the b
   expect tab.attribute(css("#putt-map svg"), "viewBox") == "660 0 120 25"
   expect tab.texts(css(".aims span")) == ["15°L", "10°L", "5°L", "at cup", "5°R", "10°R", "15°R"]
   expect tab.texts(css(".strengths span")) == ["16 ft/s", "10 ft/s", "4 ft/s"]
+}
+
+test "a putt is described as it's made harder, and turned away" {
+  tab = open_tab("/")
+  make_ten_footer(tab)
+  wait(1s)
+  expect tab.is_visible("It goes straight in at 0.8 ft/s.")
+
+  // From 4 ft/s, it rolls 53⅓ of the 120 inches.
+  tab.type("Strength", "0")
+  expect tab.is_visible(`It stops 5' 7" from the cup.`)
+  tab.type("Strength", "12")
+  expect tab.is_visible("Too fast: it rolls over the cup at 8 ft/s. It leaves the plot.")
+  tab.type("Aim", "360")
+  expect tab.is_visible("90° left") and tab.attribute(css(".chosen"), "d") == "M52 90L52 -6"
+  tab.click("Back to the best")
+  expect tab.is_visible("It goes straight in at 0.8 ft/s.")
+}
+
+test "pointing at the map previews a putt, and a click keeps it" {
+  tab = open_tab("/")
+  tab.click("30°")
+  (map, readings) = (css("#putt-map svg"), css("#try-putt label span"))
+
+  // This is the middle of aim 600, in the second row from the top.
+  tab.point_at(map, 600.5, 1.5)
+  expect tab.texts(readings) == ["30° left", "15.5 ft/s"]
+  tab.hover("Putt")
+  expect tab.texts(readings) == ["22.25° left", "9.5 ft/s"]
+  tab.point_at(map, 600.5, 1.5)
+  tab.pointer_down()
+  tab.pointer_up()
+  tab.hover("Putt")
+  expect tab.texts(readings) == ["30° left", "15.5 ft/s"]
+}
+
+fn ball_count(tab: BrowserTab) -> Int {
+  (tab.attribute(css(".balls"), "d") else "").bytes.count(letter => letter == 'M')
+}
+
+test "the best putt rolls and drops, even if Putt is pressed twice" {
+  tab = open_tab("/")
+  tab.click("Putt")
+  wait(500ms)
+  tab.click("Putt")
+  expect ball_count(tab) == 1 and tab.count(css(".ripple")) == 0
+  expect becomes_true(5s, () => tab.count(css(".ripple")) == 1)
+  expect ball_count(tab) == 0
+}
+
+test "the fan's balls are picked up when the layout changes" {
+  tab = open_tab("/")
+  tab.click("Fire the fan")
+  wait(200ms)
+  expect ball_count(tab) == 360
+  enter(tab, "Rail rebound", "50")
+  expect ball_count(tab) == 0
 }

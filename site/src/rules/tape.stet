@@ -28,10 +28,14 @@ pub fn radius(inches: F64) -> Text { long((inches * 8.0).floor() / 8.0) }
 // The angle that this many aims cover.
 pub fn degrees(aims: Int) -> Text { "{F64(aims) / F64(aims_per_degree)}°" }
 
+pub fn turn(aim: Aim) -> Text {
+  steps = aim - straight_at_cup
+  if steps == 0 { return "straight" }
+  "{degrees(steps.abs())} {if steps < 0 { "left" } else { "right" }}"
+}
+
 pub fn aim(aim: Aim) -> Text {
-  turn = aim - straight_at_cup
-  if turn == 0 { return "straight at the cup" }
-  "{degrees(turn.abs())} {if turn < 0 { "left" } else { "right" }} of the cup"
+  "{turn(aim)} {if aim == straight_at_cup { "at" } else { "of" }} the cup"
 }
 
 pub fn speed(inches_a_second: F64) -> Text { "{(inches_a_second / 12.0).round_to(1)} ft/s" }

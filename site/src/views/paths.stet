@@ -9,6 +9,9 @@ pub fn moved_to(point: Vector) -> Text { "translate({coordinates(point)})" }
 
 pub fn through(points: [Vector]) -> Text { "M" + points.map(coordinates).join("L") }
 
+// A pen with round ends draws these as dots.
+pub fn dots(points: [Vector]) -> Text { points.map(point => "M{coordinates(point)}h0").join("") }
+
 pub fn along(arc: Arc) -> Text {
   circle = arc.circle else return through([arc.start, arc.end])
   (radius, is_clockwise) = (circle.radius.round_to(4), Int(arc.bow > 0.0))

@@ -3,7 +3,7 @@ import extra/zoomable { Zoomable }
 import ../state/workshop
 import ./knobs { Grips, Knobs, nudge_by_key, pointer_place }
 import ./paths
-import ./putts { Trails }
+import ./putts { Balls, ChosenPutt, Trails }
 import ./scenery { Cup, Ground, Rails, Tee }
 
 // The whole drawing follows a drag, since a stake's own knob goes when it joins another.
@@ -23,10 +23,12 @@ pub view Plan() {
       <Ground/>
       <path class="carpet" d={paths.over(workshop.carpet)}/>
       <Trails/>
+      <ChosenPutt/>
       <Grips/>
       <Rails layout={workshop.layout}/>
       <Tee spot={workshop.layout.tee}/>
       <Cup spot={workshop.layout.cup}/>
+      <Balls/>
       <Knobs/>
     </svg>
   </Zoomable>

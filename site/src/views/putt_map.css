@@ -22,6 +22,7 @@ header { display: flex; flex-wrap: wrap; align-items: center; gap: 0.4rem 1rem; 
 
 svg { width: 100%; height: 125px; border-radius: 6px; background: #0d2a1d; cursor: crosshair; }
 path { fill: none; stroke: var(--color); }
+.cursor { stroke: #ffffffa0; stroke-dasharray: 2 3; vector-effect: non-scaling-stroke; }
 .tick { stroke: #ffffff1f; vector-effect: non-scaling-stroke; }
 
 .strengths { display: flex; flex-direction: column; justify-content: space-between; line-height: 1; text-align: end; }

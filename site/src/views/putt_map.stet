@@ -3,9 +3,10 @@ import ../rules/cup { Outcome }
 import ../rules/green { aim_count }
 import ../rules/runs { Run, stretches }
 import ../rules/speed { hardest, strength_count }
-import ../rules/survey { Opening, Survey }
+import ../rules/survey { Opening, Putt, Survey }
 import ../rules/tape
 import ../state/fan
+import ../state/putting
 import ./map_window { MapWindow, Sweep, tick_label }
 
 pub view PuttMap() {
@@ -48,16 +49,34 @@ view Chart(survey: Survey, shown: MapWindow) {
       preserveAspectRatio="none"
       role="img"
       aria-label="The putts that drop, by aim and strength"
+      on.pointermove={if not event.touch { putting.hover(putt_under(event, shown)) }}
+      on.pointerleave={putting.hover(none)}
+      on.click={
+        putting.pick(putt_under(event, shown))
+        putting.play_one()
+      }
     >
       for aim in shown.ticks() { <path class="tick" d="M{aim}.5 0V{strength_count}"/> }
       <path class="rolls-over" d={cells(survey, :rolls_over)}/>
       <path class="drops" d={cells(survey, :drops)}/>
       <path class="widest" d={widest_cells(survey.widest)}/>
+      if putting.putt is some(putt) {
+        <path
+          class="cursor"
+          d="M{putt.aim}.5 0V{strength_count}{bar(putt.strength, 0, aim_count)}"
+        />
+      }
     </svg>
     <div class="aims">
       for aim in shown.ticks() { <span>{tick_label(aim)}</span> }
     </div>
   </div>
+}
+
+fn putt_under(event: PointerEvent, shown: MapWindow) -> Putt {
+  column = (event.x / event.width * F64(shown.size)).to_int_clamped(0, shown.size - 1)
+  row = (event.y / event.height * F64(strength_count)).to_int_clamped(0, hardest)
+  Putt { aim: shown.first + column, strength: hardest - row }
 }
 
 fn bar(strength: Int, start: Int, size: Int) -> Text { "M{start} {hardest - strength}.5h{size}" }
