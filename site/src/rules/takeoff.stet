@@ -1,0 +1,104 @@
+// The figures that the builders work from. All of them are to a rail's center line.
+import fields
+import ./arc { Arc }
+import ./handles { Handle, stakes }
+import ./layout { Layout, rail_letter }
+import ./plot { Spot }
+import ./tape
+import ./vector { inches }
+
+pub data Cut {
+  rail: Text,
+  stakes: Text,
+  length: Text,
+  span: Text,
+  bow: Text,
+  radius: Text,
+  is_unbuildable: Bool,
+}
+
+pub Cut is fields.Fields
+
+pub fn cut_list(layout: Layout) -> List<Cut> {
+  claim result.size == layout.rails.size
+  claim every i, rail in layout.rails {
+    result[i].is_unbuildable == rail.is_too_tight(layout.materials.bend_limit)
+  }
+
+  List.filled_by(layout.rails.size, i => {
+    rail = layout.rails[i]
+    arc = Arc(rail)
+    Cut {
+      rail: rail_letter(i),
+      stakes: "{stake_number(layout, rail.start)} to {stake_number(layout, rail.end)}",
+      length: tape.long(arc.length()),
+      span: tape.long(arc.span),
+      bow: tape.short(arc.bow.abs()),
+      radius: if arc.circle is some(circle) { tape.radius(circle.radius) } else { "straight" },
+      is_unbuildable: rail.is_too_tight(layout.materials.bend_limit),
+    }
+  })
+}
+
+pub fn total_length(layout: Layout) -> Text {
+  tape.long(layout.rails.sum(rail => Arc(rail).length()))
+}
+
+fn stake_number(layout: Layout, spot: Spot) -> Int {
+  1 + (stakes(layout).find(spot) else panic("every rail ends at a stake"))
+}
+
+pub data Place { mark: Text, from_left: Text, from_top: Text }
+pub Place is fields.Fields
+
+pub fn places(layout: Layout) -> List<Place> {
+  var found: List<Place> = [place(:tee, layout.tee), place(:cup, layout.cup)]
+  for i, spot in stakes(layout) { found.push(place(:stake(i), spot)) }
+  found
+}
+
+fn place(handle: Handle, spot: Spot) -> Place {
+  Place {
+    mark: handle.title(),
+    from_left: tape.long(inches(spot.x)),
+    from_top: tape.long(inches(spot.y)),
+  }
+}
+
+// The rail is `offset` from its string, at `along` from the first stake.
+pub data Station { along: Text, offset: Text }
+pub data Curve { rail: Text, directions: Text, stations: List<Station> }
+
+pub fn curves(layout: Layout) -> List<Curve> {
+  var found = List<Curve>()
+  for i, rail in layout.rails {
+    if rail.bow == 0 { continue }
+    (from, to) = (stake_number(layout, rail.start), stake_number(layout, rail.end))
+    side = if rail.bow > 0 { "left" } else { "right" }
+    directions = "Walk from stake {from} to stake {to}, and measure to your {side}."
+    found.push(Curve { rail: rail_letter(i), directions, stations: stations(Arc(rail)) })
+  }
+
+  found
+}
+
+// A shorter rail gets closer marks, so that it has enough to bend a board to. These are in inches.
+table station_spacing(span: Int) -> Int {
+  0..=11  => 1
+  12..=35 => 3
+  36..=95 => 6
+  else    => 12
+}
+
+fn stations(arc: Arc) -> List<Station> {
+  spacing = station_spacing(Int(arc.span))
+  var found = List<Station>()
+  for along in spacing..Int(arc.span.ceil()) by spacing {
+    found.push(Station {
+      along: tape.long(F64(along)),
+      offset: tape.short(arc.offset_at(F64(along))),
+    })
+  }
+
+  found
+}
