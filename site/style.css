@@ -28,3 +28,6 @@ html, body { background: var(--desk); }
 .setting small { display: block; color: var(--muted-foreground); font-weight: 400; line-height: 1.25; }
 .setting > span { grid-column: auto; }
 .setting input { width: 100%; min-width: 0; }
+
+.on-green { flex: none; color: white; }
+.on-green:is(:hover, [aria-expanded="true"]) { background: #ffffff24; }

@@ -8,6 +8,7 @@ main {
   padding: 1rem;
 }
 
+.hole { margin: 0; padding: 0; }
 .stage, aside { display: grid; grid-template-columns: minmax(0, 1fr); gap: 0.75rem; }
 
 @media (max-width: 56rem) {

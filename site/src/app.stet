@@ -1,3 +1,4 @@
+import widgets/tabs
 import widgets/toasts { ToastList }
 import widgets/tooltips { Tooltips }
 import ./views/inspector { Inspector }
@@ -12,19 +13,21 @@ import ./views/warnings { Warnings }
 view Page() {
   <div on.keydown={run_shortcut(event)}>
     <Toolbar/>
-    <main>
-      <div class="stage">
-        <Plan/>
-        <Inspector/>
-        <PuttMap/>
-      </div>
-      <aside>
-        <Scorecard/>
-        <Warnings/>
-        <TryPutt/>
-        <MaterialsForm/>
-      </aside>
-    </main>
+    <tabs.Panel id="holes" class="hole">
+      <main>
+        <div class="stage">
+          <Plan/>
+          <Inspector/>
+          <PuttMap/>
+        </div>
+        <aside>
+          <Scorecard/>
+          <Warnings/>
+          <TryPutt/>
+          <MaterialsForm/>
+        </aside>
+      </main>
+    </tabs.Panel>
     <ToastList/>
     <Tooltips/>
   </div>

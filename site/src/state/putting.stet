@@ -3,6 +3,7 @@ import ../rules/green { aim_count, aims_per_degree }
 import ../rules/roll { Roll }
 import ../rules/survey { Putt }
 import ../rules/vector { Vector }
+import ./clubhouse
 import ./fan
 import ./workshop
 
@@ -55,6 +56,12 @@ action play(count: Size) {
   start = await Window.next_frame()
   while @seconds < longest + 1.0 { @seconds = (await Window.next_frame() - start) / 1000.0 }
   @rolls = []
+}
+
+task forget_putt {
+  restart on clubhouse.course.open
+
+  pick(none)
 }
 
 // Balls that were hit before a change would roll through a rail that had moved.

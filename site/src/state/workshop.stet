@@ -1,61 +1,50 @@
 // The hole that's being worked on, and the changes to it.
-import extra/undo
 import ../rules/carpet { Carpet }
+import ../rules/course { Hole }
 import ../rules/handles { Handle, knobs, stakes }
 import ../rules/layout { Layout }
-import ../rules/patterns { Pattern }
 import ../rules/vector { Vector }
+import ./clubhouse
 
 // `origin` is where the pointer went down, in pixels. The drag is always worked out from the
 // settled layout, so nothing is lost by going too far and coming back, and canceling just drops the
 // draft.
-data Drag { handle: Handle, pointer: Int, origin: Vector, draft: Layout? = none }
+data Drag { handle: Handle, pointer: Int, origin: Vector, from: Layout, draft: Layout? = none }
+
+data Choice { handle: Handle, hole: Size, knobs: List<Handle> }
 
 // A press that moves fewer pixels than this is only a click.
 const least_drag = 3.0
 
-var settled = Pattern.rainbow.layout()
-var history = undo.History<Layout>.new()
 var drag: Drag? = none
-var chosen: Handle? = none
+var choice: Choice? = none
 
-pub live layout = @drag?.draft else @settled
+live settled = clubhouse.hole.layout
+pub live layout = if @is_dragging { @drag?.draft else @settled } else { @settled }
 pub live carpet = Carpet(@layout)
-pub live is_dragging = @drag is not none
-pub live can_undo = @history.can_undo()
-pub live can_redo = @history.can_redo()
 
-// The stakes are numbered differently while one is held over another.
-pub live selected: Handle? = if knobs(@layout) == knobs(@settled) { @chosen } else { none }
+// A drag is over if something else changes the layout under it, such as another tab.
+pub live is_dragging = @drag?.from == @settled
 
-// Makes a change as one step that can be undone.
+// A handle is a position in a list, so it means something else on another hole, or once rails or
+// stakes have come or gone.
+pub live selected: Handle? = if @choice is some(made) and made == choice_of(made.handle) {
+  made.handle
+} else {
+  none
+}
+
+fn choice_of(handle: Handle) -> Choice {
+  Choice { handle, hole: clubhouse.course.open, knobs: knobs(@layout) }
+}
+
 pub fn set_layout(next: Layout) {
-  before = copy @settled
-  @history.change(edit @settled, it => it = next)
-  after_change(before)
-}
-
-pub fn step_back() {
-  if @is_dragging { return cancel_drag() }
-  before = copy @settled
-  @history.undo(edit @settled)
-  after_change(before)
-}
-
-pub fn step_forward() {
-  before = copy @settled
-  @history.redo(edit @settled)
-  after_change(before)
-}
-
-// A handle is a position in a list, so it means something else once rails or stakes come or go.
-fn after_change(before: Layout) {
   @drag = none
-  if knobs(before) != knobs(@settled) { @chosen = none }
+  clubhouse.set_course(clubhouse.course.with_open_hole(Hole { ..clubhouse.hole, layout: next }))
 }
 
 pub fn select(handle: Handle?) {
-  if not @is_dragging { @chosen = handle }
+  if not @is_dragging { @choice = handle.map(it => choice_of(it)) }
 }
 
 // Returns false if there's no room for the move.
@@ -65,7 +54,7 @@ pub fn nudge(handle: Handle, offset: Vector) -> Bool {
 
   // A stake that lands on another may get a new number.
   if handle is :stake(_) {
-    @chosen = stakes(@settled).find(target).map(i => Handle.stake(i))
+    select(stakes(@settled).find(target).map(i => Handle.stake(i)))
   }
 
   true
@@ -73,15 +62,15 @@ pub fn nudge(handle: Handle, offset: Vector) -> Bool {
 
 pub fn grab(handle: Handle, pointer: Int, origin: Vector) {
   if @is_dragging { return }
-  @chosen = handle
-  @drag = Drag { handle, pointer, origin }
+  select(handle)
+  @drag = Drag { handle, pointer, origin, from: @settled }
 }
 
 pub fn drag_to(pointer: Int, place: Vector, inches_per_pixel: F64) {
   if edit @drag is some(drag) and drag.pointer == pointer {
     offset = place - drag.origin
     if drag.draft is none and offset.length() < least_drag { return }
-    drag.draft = drag.handle.dragged(@settled, offset * inches_per_pixel) else return
+    drag.draft = drag.handle.dragged(drag.from, offset * inches_per_pixel) else return
   }
 }
 

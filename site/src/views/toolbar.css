@@ -1,22 +1,21 @@
 header {
   display: flex;
   align-items: center;
-  gap: 1rem;
-  padding: 0.45rem max(1rem, 50% - 43rem);
+  gap: 1.5rem;
+  padding: 0.3rem max(1rem, 50% - 43rem);
   background: var(--deep-green);
-  color: white;
 }
 
-h1 { display: flex; align-items: center; gap: 0.5rem; margin: 0; font-size: 1.35rem; }
-h1 :global(svg) { color: var(--gold); }
-p { margin: 0; color: #b3d1bb; }
+hgroup { display: grid; flex: none; grid-template-columns: auto auto; align-items: center; gap: 0 0.6rem; }
+hgroup :global(svg) { grid-row: span 2; width: 1.7rem; height: 1.7rem; color: var(--gold); }
+h1 { margin: 0; color: white; font-size: 1.3rem; line-height: 1.1; }
+p { margin: 0; color: #b3d1bb; font-size: 0.72rem; line-height: 1.3; }
 
 .tools { display: flex; gap: 0.15rem; margin-inline-start: auto; }
-.tools > button { color: white; }
-.tools > button:hover { background: #ffffff22; }
 
 @media (max-width: 56rem) {
-  header { gap: 0.25rem; padding-inline: 0.5rem; }
-  h1 { font-size: 1.05rem; }
+  header { flex-wrap: wrap; gap: 0.1rem; padding-inline: 0.5rem; }
+  hgroup { display: flex; gap: 0.35rem; }
+  h1 { font-size: 1rem; }
   p { display: none; }
 }

@@ -1,7 +1,9 @@
 // The bar along the top of the page, and the keyboard's shortcuts.
 import icons { Icon }
 import widgets/shortcuts { Command }
+import ../state/clubhouse
 import ../state/workshop
+import ./holes { Holes }
 import ./inspector { remove_selected_rail }
 
 type Shortcut = undo | redo | let_go | remove_rail
@@ -19,8 +21,9 @@ var listener = shortcuts.Listener()
 pub fn run_shortcut(event: KeyEvent) {
   shortcut = @listener.press(event, commands) else return
   match shortcut {
-    :undo => workshop.step_back()
-    :redo => workshop.step_forward()
+    :undo if workshop.is_dragging => workshop.cancel_drag()
+    :undo => clubhouse.step_back()
+    :redo => clubhouse.step_forward()
     :let_go => workshop.cancel_drag()
     :remove_rail => remove_selected_rail()
   }
@@ -28,24 +31,28 @@ pub fn run_shortcut(event: KeyEvent) {
 
 pub view Toolbar() {
   <header>
-    <h1><Icon name={icons.land_plot}/>"Mini Golf Bank Shots"</h1>
-    <p>"Bend the rails before you cut the lumber."</p>
+    <hgroup>
+      <Icon name={icons.land_plot}/>
+      <h1>"Mini Golf Bank Shots"</h1>
+      <p>"See what drops before you cut the lumber"</p>
+    </hgroup>
+    <Holes/>
     <div class="tools">
       <button
-        class="ghost icon"
+        class="ghost icon on-green"
         aria-label="Undo"
         data-tip="Undo"
-        disabled={not workshop.can_undo}
-        on.click={workshop.step_back()}
+        disabled={not clubhouse.can_undo}
+        on.click={clubhouse.step_back()}
       >
         <Icon name={icons.undo_2}/>
       </button>
       <button
-        class="ghost icon"
+        class="ghost icon on-green"
         aria-label="Redo"
         data-tip="Redo"
-        disabled={not workshop.can_redo}
-        on.click={workshop.step_forward()}
+        disabled={not clubhouse.can_redo}
+        on.click={clubhouse.step_forward()}
       >
         <Icon name={icons.redo_2}/>
       </button>

@@ -1,0 +1,72 @@
+import test_tabs { BrowserTab, css, open_tab, role, wait }
+import ./page_helpers { hold, is_at, score }
+
+with test_tabs
+
+fn holes(tab: BrowserTab) -> List<Text> { tab.texts(role(:tab)) }
+
+fn from_menu(tab: BrowserTab, menu: Str, item: Str) {
+  tab.click(menu)
+  tab.click(role(:menuitem, item))
+}
+
+test "each hole keeps its own changes through a reload" {
+  tab = open_tab("/")
+  tab.press_in("Tee", "right")
+  tab.click("2 Horseshoe")
+  expect score(tab)[2] == "48 of 36,000" and tab.count(css("#inspector h2")) == 0
+  tab.press_in("Cup", "down")
+  before = score(tab)
+  tab.reload()
+  expect is_at(tab, "Cup", 132.0, 37.0) and score(tab) == before
+  tab.click("1 Rainbow")
+  expect is_at(tab, "Tee", 53.0, 90.0) and is_at(tab, "Cup", 236.0, 88.0)
+}
+
+test "a new hole has the same materials, and can be renamed but not to nothing" {
+  tab = open_tab("/")
+  tab.type("Rail stock", "kerfed")
+  from_menu(tab, "New hole", "Dogleg")
+  expect tab.value("Tightest bend") == "60"
+  from_menu(tab, "This hole", "Rename…")
+  tab.type("Name", "  ")
+  expect tab.is_disabled("Rename")
+  tab.type("Name", " The Mayor ")
+  tab.click("Rename")
+  expect holes(tab) == ["1 Rainbow", "2 Horseshoe", "3 Keyhole", "4 The Mayor"]
+}
+
+test "deleted holes come back with Undo, and the last one stays" {
+  tab = open_tab("/")
+  tab.click("2 Horseshoe")
+  for _ in 0..2 { from_menu(tab, "This hole", "Delete this hole") }
+  expect holes(tab) == ["1 Rainbow"]
+  tab.click("This hole")
+  expect tab.is_disabled("Delete this hole")
+  tab.press("escape")
+  for _ in 0..2 { tab.click("Undo") }
+  expect holes(tab) == ["1 Rainbow", "2 Horseshoe", "3 Keyhole"]
+}
+
+test "two tabs that work at once keep each other's changes" {
+  set_time_limit(120s)
+  (first, second) = (open_tab("/"), open_tab("/"))
+  first.press_in("Tee", "right")
+  hold(first, (236.0, 88.0), (220.0, 70.0))
+  second.press_in("Tee", "down")
+  wait(1s)
+  first.pointer_up()
+  wait(1s)
+  for tab in [first, second] {
+    expect is_at(tab, "Tee", 53.0, 91.0) and is_at(tab, "Cup", 236.0, 88.0)
+  }
+
+  expect first.is_disabled("Undo")
+}
+
+test "work goes on when the browser's storage is full" {
+  tab = open_tab("/")
+  tab.set_storage_full(true)
+  tab.press_in("Tee", "right")
+  expect is_at(tab, "Tee", 53.0, 90.0)
+}

@@ -1,0 +1,46 @@
+// The club's holes, and which of them is open for work.
+import json { Json }
+import ./layout { Layout }
+import ./patterns { Pattern }
+
+const max_holes = 18
+pub const max_name_length = 40
+
+pub type Name = Text where 1 <= it.char_count() <= max_name_length
+
+pub data Hole { name: Name, layout: Layout }
+pub Hole is Json
+
+pub fn Hole.new(pattern: Pattern) -> Hole { Hole { name: pattern.title, layout: pattern.layout() } }
+
+pub data Course { holes: List<Hole>, open: Size } where open < holes.size <= max_holes
+pub Course is Json
+
+pub fn Course.sample() -> Course {
+  Course { holes: [Hole(:rainbow), Hole(:horseshoe), Hole(:keyhole)], open: 0 }
+}
+
+pub fn Course.open_hole(self) -> Hole { @holes[@open] }
+
+pub fn Course.is_full(self) -> Bool { @holes.size == max_holes }
+
+pub fn Course.with_open_hole(self, hole: Hole) -> Course {
+  claim result.open_hole() == hole and result.holes.size == @holes.size
+  claim every i, other in @holes { i == @open or result.holes[i] == other }
+
+  var holes = copy @holes
+  holes[@open] = hole
+  Course { ..self, holes }
+}
+
+// The new hole goes last, and is opened.
+pub fn Course.with_added(self, hole: Hole) -> Course? {
+  if @is_full() { return none }
+  Course { holes: @holes + [hole], open: @holes.size }
+}
+
+// Returns none if it's the only one.
+pub fn Course.without_open_hole(self) -> Course? {
+  if @holes.size == 1 { return none }
+  Course { holes: @holes[..@open] + @holes[@open + 1..], open: min(@open, @holes.size - 2) }
+}

@@ -1,0 +1,43 @@
+// The course, which is kept in the browser, and its history.
+import storage
+import extra/undo
+import ../rules/course { Course }
+
+live saved = storage.slot("course", Course.sample(), on.outside_change: adopt_saved())
+
+// This is a copy of what's saved, so that work can go on if the browser's storage is full.
+pub var course = @saved.value
+var history = undo.History<Course>.new()
+
+pub live hole = @course.open_hole()
+pub live can_undo = @history.can_undo()
+pub live can_redo = @history.can_redo()
+
+// Makes a change as one step that can be undone.
+pub fn set_course(next: Course) {
+  if next == @course { return }
+  @history.record(replace(edit @course, next))
+  @saved.set(@course)
+}
+
+pub fn open(index: Size) {
+  @course.open = index
+  @saved.set(@course)
+}
+
+pub fn step_back() {
+  if @history.undo(edit @course) { @saved.set(@course) }
+}
+
+pub fn step_forward() {
+  if @history.redo(edit @course) { @saved.set(@course) }
+}
+
+// Each tab keeps its own hole open. The history has to go, or Undo would erase the other tab's
+// work.
+fn adopt_saved() {
+  holes = @saved.value.holes
+  if holes == @course.holes { return }
+  @course = Course { holes, open: min(@course.open, holes.size - 1) }
+  @history.clear()
+}
