@@ -31,3 +31,7 @@ html, body { background: var(--desk); }
 
 .on-green { flex: none; color: white; }
 .on-green:is(:hover, [aria-expanded="true"]) { background: #ffffff24; }
+
+@media print {
+  html, body { background: white; }
+}

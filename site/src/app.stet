@@ -1,6 +1,7 @@
 import widgets/tabs
 import widgets/toasts { ToastList }
 import widgets/tooltips { Tooltips }
+import ./views/build_sheet { BuildSheet }
 import ./views/inspector { Inspector }
 import ./views/materials_form { MaterialsForm }
 import ./views/plan { Plan }
@@ -15,17 +16,20 @@ view Page() {
     <Toolbar/>
     <tabs.Panel id="holes" class="hole">
       <main>
-        <div class="stage">
-          <Plan/>
-          <Inspector/>
-          <PuttMap/>
+        <div class="bench">
+          <div class="stage">
+            <Plan/>
+            <Inspector/>
+            <PuttMap/>
+          </div>
+          <aside>
+            <Scorecard/>
+            <Warnings/>
+            <TryPutt/>
+            <MaterialsForm/>
+          </aside>
         </div>
-        <aside>
-          <Scorecard/>
-          <Warnings/>
-          <TryPutt/>
-          <MaterialsForm/>
-        </aside>
+        <BuildSheet/>
       </main>
     </tabs.Panel>
     <ToastList/>

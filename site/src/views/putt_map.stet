@@ -39,16 +39,21 @@ pub view PuttMap() {
   </section>
 }
 
+// From the keyboard, the sliders in try_putt.stet pick the same putts.
 view Chart(survey: Survey, shown: MapWindow) {
-  <div class="chart" class.stale={fan.is_stale}>
+  <div
+    role="img"
+    aria-label="The putts that drop, by aim and strength"
+    class="chart"
+    class.stale={fan.is_stale}
+  >
     <div class="strengths">
       for strength in [hardest, hardest / 2, 0] { <span>{tape.strength(strength)}</span> }
     </div>
     <svg
       viewBox="{shown.first} 0 {shown.size} {strength_count}"
       preserveAspectRatio="none"
-      role="img"
-      aria-label="The putts that drop, by aim and strength"
+      role="presentation"
       on.pointermove={if not event.touch { putting.hover(putt_under(event, shown)) }}
       on.pointerleave={putting.hover(none)}
       on.click={

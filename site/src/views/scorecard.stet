@@ -5,7 +5,7 @@ import ../rules/tape
 import ../state/fan
 import ../state/workshop
 
-table remedy(obstruction: Obstruction) -> Str {
+pub table remedy(obstruction: Obstruction) -> Str {
   :tee_on_rail => "The ball doesn't fit on the tee. Move the tee away from the rail."
   :cup_by_rail => "The cup is too close to a rail. Leave room for a ball between them."
   :tee_in_cup  => "The tee is in the cup. Move them apart."

@@ -19,3 +19,7 @@ p { margin: 0; color: #b3d1bb; font-size: 0.72rem; line-height: 1.3; }
   h1 { font-size: 1rem; }
   p { display: none; }
 }
+
+@media print {
+  header { display: none; }
+}

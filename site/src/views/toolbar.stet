@@ -3,6 +3,7 @@ import icons { Icon }
 import widgets/shortcuts { Command }
 import ../state/clubhouse
 import ../state/workshop
+import ./build_sheet
 import ./holes { Holes }
 import ./inspector { remove_selected_rail }
 
@@ -55,6 +56,14 @@ pub view Toolbar() {
         on.click={clubhouse.step_forward()}
       >
         <Icon name={icons.redo_2}/>
+      </button>
+      <button
+        class="ghost icon on-green"
+        aria-label="Print"
+        data-tip="Print the build sheet"
+        on.click={build_sheet.print()}
+      >
+        <Icon name={icons.printer}/>
       </button>
     </div>
   </header>

@@ -1,0 +1,52 @@
+import test_tabs { css, open_tab, wait }
+import ./page_helpers { enter }
+
+with test_tabs
+
+// Rail A spans 244 inches with a bow of 60, so its radius is 154.033. Its length is twice that
+// times asin(122 / 154.033), or 281.6 inches. C's is 185 × asin(0.8), or 171.55, and B's and D's
+// are 94.59.
+test "the build sheet has the first hole's figures" {
+  tab = open_tab("/")
+  enter(tab, "Tightest bend", "31")
+  cuts = tab.texts(css(".cuts tbody :is(th, td)"))
+  expect cuts[..7] == ["A", "1 to 2", `23' 5⅝"`, `20' 4"`, `60"`, `12' 10"`, "OK"]
+  expect cuts[7..14] == ["B", "2 to 3", `7' 10⅝"`, `5' ⅝"`, `30"`, `2' 6¼"`, "Unbuildable"]
+  expect cuts[14..21] == ["C", "3 to 4", `14' 3½"`, `12' 4"`, `37"`, `7' 8½"`, "OK"]
+  expect tab.texts(css(".cuts p strong")) == [`53' 6⅜"`]
+
+  places = tab.texts(css(".places tbody :is(th, td)"))
+  expect places[..9]
+    == ["Tee", `4' 4"`, `7' 6"`, "Cup", `19' 8"`, `7' 4"`, "Stake 1", `1' 10"`, `6' 2"`]
+
+  // A foot along A's string, that's √(154.033² - 110²) - 94.033, or 13.79.
+  expect tab.texts(css(".curve dt"))[0] == `1' 0"` and tab.texts(css(".curve dd"))[0] == `13¾"`
+  expect tab.is_visible("Walk from stake 1 to stake 2, and measure to your left.")
+  expect tab.is_visible("Walk from stake 3 to stake 4, and measure to your right.")
+}
+
+test "a printout has the rating and the warnings, and none of the controls" {
+  tab = open_tab("/")
+  tab.click("3 Keyhole")
+  tab.click("Print this sheet")
+  wait(1s)
+  tab.set_printing(true)
+  expect tab.texts(css(".summary")) == [
+    "Tough, with a widest run of 2°. Putts that drop: 110 of 36,000."
+      + " Carpet roll 10.0 ft, rail rebound 70%, rail drag 10%, tightest bend 24 in.",
+  ]
+  expect tab.is_visible(
+    css("#sheet .notice p", text: "Unbuildable. Rail F is bent tighter than a 24-inch radius.")
+  )
+  expect not tab.is_visible(css("#plan")) and not tab.is_visible("Print this sheet")
+}
+
+test "the largest hole is printed with every rail and stake" {
+  set_time_limit(120s)
+  tab = open_tab("/")
+  for _ in 4..26 { tab.click("Add a rail") }
+  expect tab.is_disabled("Add a rail")
+  tab.set_printing(true)
+  expect tab.count(css(".cuts tbody strong")) == 26
+    and tab.is_visible(css(".places td", text: "Stake 48"))
+}
