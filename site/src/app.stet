@@ -1,3 +1,4 @@
+import site
 import widgets/tabs
 import widgets/toasts { ToastList }
 import widgets/tooltips { Tooltips }
@@ -10,6 +11,9 @@ import ./views/scorecard { Scorecard }
 import ./views/toolbar { Toolbar, run_shortcut }
 import ./views/try_putt { TryPutt }
 import ./views/warnings { Warnings }
+
+// The site works from any folder of a club's web space.
+const config = site.Config { base: "./" }
 
 view Page() {
   <div on.keydown={run_shortcut(event)}>

@@ -70,3 +70,20 @@ test "work goes on when the browser's storage is full" {
   tab.press_in("Tee", "right")
   expect is_at(tab, "Tee", 53.0, 90.0)
 }
+
+test "a link gives a friend the same hole and score, once, beside their own" {
+  set_time_limit(120s)
+  (tab, friend) = (open_tab("/"), open_tab("/", browser: "friend"))
+  tab.press_in("Cup", "up")
+  tab.click("Copy a link to this hole")
+  copied = try tab.copied()
+  link = "/#{try copied.cut('#').1}"
+  for _ in 0..2 { friend.visit(link) }
+  expect score(friend) == score(tab) and is_at(friend, "Cup", 236.0, 87.0)
+  friend.press_in("Cup", "up")
+  friend.reload()
+  expect holes(friend) == ["1 Rainbow", "2 Horseshoe", "3 Keyhole", "4 Rainbow"]
+
+  friend.visit(link.first_bytes(200))
+  expect friend.is_visible("That link is damaged. Ask for it again.") and holes(friend).size == 4
+}

@@ -1,4 +1,4 @@
-import test_tabs { BrowserTab, becomes_true, css, open_tab, wait }
+import test_tabs { BrowserTab, css, open_tab, wait }
 import ./page_helpers { enter, make_ten_footer }
 
 with test_tabs
@@ -57,13 +57,17 @@ fn ball_count(tab: BrowserTab) -> Int {
 }
 
 test "the best putt rolls and drops, even if Putt is pressed twice" {
+  set_time_limit(120s)
   tab = open_tab("/")
+  tab.set_frame_rate(4)
   tab.click("Putt")
   wait(500ms)
   tab.click("Putt")
   expect ball_count(tab) == 1 and tab.count(css(".ripple")) == 0
-  expect becomes_true(5s, () => tab.count(css(".ripple")) == 1)
-  expect ball_count(tab) == 0
+
+  // The roll takes just under three seconds, from the next frame.
+  wait(3500ms)
+  expect ball_count(tab) == 0 and tab.count(css(".ripple")) == 1
 }
 
 test "the fan's balls are picked up when the layout changes" {

@@ -2,6 +2,7 @@
 import icons { Icon }
 import widgets/shortcuts { Command }
 import ../state/clubhouse
+import ../state/sharing
 import ../state/workshop
 import ./build_sheet
 import ./holes { Holes }
@@ -39,32 +40,22 @@ pub view Toolbar() {
     </hgroup>
     <Holes/>
     <div class="tools">
-      <button
-        class="ghost icon on-green"
-        aria-label="Undo"
-        data-tip="Undo"
-        disabled={not clubhouse.can_undo}
-        on.click={clubhouse.step_back()}
-      >
+      <Tool label="Undo" disabled={not clubhouse.can_undo} on.click={clubhouse.step_back()}>
         <Icon name={icons.undo_2}/>
-      </button>
-      <button
-        class="ghost icon on-green"
-        aria-label="Redo"
-        data-tip="Redo"
-        disabled={not clubhouse.can_redo}
-        on.click={clubhouse.step_forward()}
-      >
+      </Tool>
+      <Tool label="Redo" disabled={not clubhouse.can_redo} on.click={clubhouse.step_forward()}>
         <Icon name={icons.redo_2}/>
-      </button>
-      <button
-        class="ghost icon on-green"
-        aria-label="Print"
-        data-tip="Print the build sheet"
-        on.click={build_sheet.print()}
-      >
+      </Tool>
+      <Tool label="Copy a link to this hole" on.click={sharing.copy_link()}>
+        <Icon name={icons.link}/>
+      </Tool>
+      <Tool label="Print the build sheet" on.click={build_sheet.print()}>
         <Icon name={icons.printer}/>
-      </button>
+      </Tool>
     </div>
   </header>
+}
+
+view Tool(label: Str, children: view(), ...button) {
+  <button class="ghost icon on-green" aria-label={label} data-tip={label} ...>children()</button>
 }

@@ -1,0 +1,51 @@
+// A link holds a whole hole after its #, so it needs no server.
+import browser
+import codec
+import json
+import router
+import widgets/toasts
+import ../rules/course { Hole }
+import ./clubhouse
+
+const prefix = "hole="
+
+pub action copy_link() {
+  skip if running
+
+  here = window.location.href
+  link = "{here.cut('#').0}#{prefix}{codec.base64_url(json.encode(clubhouse.hole))}"
+  if await Clipboard.write(link) {
+    toasts.show("The link is copied. Whoever opens it gets a copy of this hole.", kind: :success)
+  } else {
+    toasts.show("This browser wouldn't copy the link.", kind: :error)
+  }
+}
+
+task follow_link {
+  restart on router.fragment()
+
+  fragment = router.fragment()
+  receive(fragment.strip_prefix(prefix) else return)
+
+  // Otherwise a reload would add the hole again, once it had been changed.
+  router.replace("#")
+}
+
+// A shared hole is added to the course, and never replaces one.
+fn receive(code: Str) {
+  hole =
+    decode(code) else return toasts.show("That link is damaged. Ask for it again.", kind: :error)
+  if clubhouse.course.holes.find(hole) is some(index) { return clubhouse.open(index) }
+  course = clubhouse.course.with_added(hole) else return toasts.show(
+    "Your course is full. Delete a hole, and open the link again.",
+    kind: :error,
+  )
+
+  clubhouse.set_course(course)
+  toasts.show("{hole.name} was added to your course.", kind: :success)
+}
+
+fn decode(code: Str) -> Hole? {
+  bytes = try codec.from_base64(code)
+  json.try_decode<Hole>(try bytes.utf8())
+}
