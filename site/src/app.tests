@@ -21,3 +21,19 @@ test "the first hole is rated, and its widest run is drawn" {
   expect score(tab) == ["Friendly", "9.75°", "336 of 36,000", "22.25° left of the cup", "9.5 ft/s"]
   expect tab.count(css("#plan .widest")) == 39
 }
+
+test "the page fits a phone" {
+  set_time_limit(120s)
+  tab = open_tab("/")
+  tab.resize(360, 740)
+  tab.click("3 Keyhole")
+  tab.focus("Rail F bend")
+  expect not tab.overflows_horizontally(css("html"))
+}
+
+test "nothing that's clicked or typed at random breaks the page" {
+  set_time_limit(240s)
+  tab = open_tab("/")
+  tab.set_frame_rate(2)
+  tab.run_random_steps(80)
+}

@@ -17,6 +17,9 @@ var latest = fire(workshop.layout)
 pub live report = @latest.report
 pub live is_stale = @latest.layout != workshop.layout
 
+// The report is always a little stale during a drag, so it only fades at other times.
+pub live is_awaited = @is_stale and not workshop.is_dragging
+
 // A firing isn't stopped by the next change, or none would finish during a drag.
 task keep_up {
   loop {

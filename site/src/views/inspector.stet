@@ -28,7 +28,7 @@ pub view Inspector() {
         <span class="bend" role="img" aria-label="a round knob"></span>
         " to bend a rail, and "
         <span class="stake" role="img" aria-label="a square stake"></span>
-        " to move its end. The tee and the cup move too."
+        " to move its end. The tee and the cup move too. Can you widen the gold?"
       </p>
     }
     <button class="add" disabled={workshop.layout.rails.size == max_rails} on.click={add_rail()}>

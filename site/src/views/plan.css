@@ -4,3 +4,9 @@
 
 /* The strips are where a ball's center can go, so a wide pen takes them to the rails. */
 .carpet { fill: none; stroke: var(--carpet); stroke-width: 4.4; stroke-linecap: round; }
+
+/* On a phone, the plan stays in sight of the controls, and has room under it for the zoom buttons. */
+@media (max-width: 36rem) {
+  .frame { position: sticky; top: 0; z-index: 2; background: var(--card); box-shadow: 0 4px 10px #0002; }
+  #plan { margin-bottom: 2rem; }
+}

@@ -45,7 +45,7 @@ view Chart(survey: Survey, shown: MapWindow) {
     role="img"
     aria-label="The putts that drop, by aim and strength"
     class="chart"
-    class.stale={fan.is_stale}
+    class.stale={fan.is_awaited}
   >
     <div class="strengths">
       for strength in [hardest, hardest / 2, 0] { <span>{tape.strength(strength)}</span> }

@@ -1,8 +1,8 @@
 path { fill: none; stroke-linecap: round; stroke-linejoin: round; pointer-events: none; }
 
-.stale { opacity: 0.6; transition: opacity 0.2s 0.5s; }
+.stale { opacity: 0; transition: opacity 0.1s 0.15s; }
 .other { stroke: #ffffff30; stroke-width: 0.25; }
-.widest { stroke: var(--gold); stroke-opacity: 0.55; stroke-width: 0.4; }
+.widest { stroke: var(--gold); stroke-opacity: 0.7; stroke-width: 0.4; }
 
 circle { fill: none; pointer-events: none; }
 .chosen { stroke: white; stroke-width: 0.5; stroke-dasharray: 1.6 1.2; }

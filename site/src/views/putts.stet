@@ -9,7 +9,7 @@ import ./paths
 pub view Trails() {
   report = fan.report else return
 
-  <g class="trails" class.stale={fan.is_stale}>
+  <g class="trails" class.stale={fan.is_awaited}>
     for i, trail in report.trails.others key i { <path class="other" d={paths.through(trail)}/> }
     for i, trail in report.trails.widest key i { <path class="widest" d={paths.through(trail)}/> }
   </g>
@@ -18,7 +18,7 @@ pub view Trails() {
 pub view ChosenPutt() {
   roll = putting.roll else return
 
-  <path class="chosen" d={paths.through(roll.path())}/>
+  <path class="chosen" class.stale={fan.is_awaited} d={paths.through(roll.path())}/>
   if roll.finish is not :drops(_) {
     <circle class="resting" r={ball_radius} transform={paths.moved_to(roll.end())}/>
   }

@@ -12,7 +12,7 @@ pub table remedy(obstruction: Obstruction) -> Str {
 }
 
 pub view Scorecard() {
-  <section id="scorecard" aria-label="Rating" class.stale={fan.is_stale}>
+  <section id="scorecard" aria-label="Rating" class.stale={fan.is_awaited}>
     if workshop.layout.obstruction() is some(obstruction) {
       <h2>"Not playable"</h2>
       <p role="alert">{remedy(obstruction)}</p>
