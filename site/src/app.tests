@@ -20,6 +20,9 @@ test "the first hole is rated, and its widest run is drawn" {
   tab = open_tab("/")
   expect score(tab) == ["Friendly", "9.75°", "336 of 36,000", "22.25° left of the cup", "9.5 ft/s"]
   expect tab.count(css("#plan .widest")) == 39
+
+  // Another 55 aims drop, which is more than the plan draws.
+  expect tab.count(css("#plan .other")) == 48
 }
 
 test "the page fits a phone" {

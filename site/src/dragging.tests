@@ -74,3 +74,10 @@ test "the arrow keys move a knob by an inch, or a quarter with Shift" {
   tab.press_in("Rail A bend", "down")
   expect is_at(tab, "Rail A bend", 144.0, 15.0)
 }
+
+test "a rail that's dragged by its board slides, with both of its stakes" {
+  tab = open_tab("/")
+  drag(tab, (110.0, 80.5), (115.0, 90.5))
+  expect is_at(tab, "Stake 3", 223.0, 121.0) and is_at(tab, "Stake 4", 75.0, 121.0)
+  expect tab.value("Bow") == "-37"
+}

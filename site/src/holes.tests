@@ -45,6 +45,7 @@ test "deleted holes come back with Undo, and the last one stays" {
   expect tab.is_disabled("Delete this hole")
   tab.press("escape")
   for _ in 0..2 { tab.click("Undo") }
+  tab.reload()
   expect holes(tab) == ["1 Rainbow", "2 Horseshoe", "3 Keyhole"]
 }
 

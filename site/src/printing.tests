@@ -19,6 +19,8 @@ test "the build sheet has the first hole's figures" {
   expect places[..9]
     == ["Tee", `4' 4"`, `7' 6"`, "Cup", `19' 8"`, `7' 4"`, "Stake 1", `1' 10"`, `6' 2"`]
 
+  expect tab.texts(css(".marker[transform='translate(218 111)']")) == ["3"]
+
   // A foot along A's string, that's √(154.033² - 110²) - 94.033, or 13.79.
   expect tab.texts(css(".curve dt"))[0] == `1' 0"` and tab.texts(css(".curve dd"))[0] == `13¾"`
   expect tab.is_visible("Walk from stake 1 to stake 2, and measure to your left.")

@@ -78,3 +78,11 @@ test "the fan's balls are picked up when the layout changes" {
   enter(tab, "Rail rebound", "50")
   expect ball_count(tab) == 0
 }
+
+test "another hole starts with its own best putt" {
+  tab = open_tab("/")
+  tab.type("Strength", "0")
+  tab.click("3 Keyhole")
+  wait(1s)
+  expect tab.texts(css("#try-putt label span")) == ["14.25° left", "13 ft/s"]
+}

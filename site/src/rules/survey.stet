@@ -31,6 +31,11 @@ pub data Survey { rows: List<List<Outcome>>, drop_count: Int, widest: Opening }
 
 // Returns none if the layout has an obstruction.
 pub fn Survey.of(layout: Layout) -> Survey? {
+  claim (result is none) == (layout.obstruction() is not none)
+  claim if result is some(survey) and Green.of(layout) is some(green) {
+    survey.rows == fire_fan(green)
+  }
+
   claim if result is some(survey) {
     survey.drop_count == survey.rows.sum(row => row.count(outcome => outcome is :drops))
       and is_widest(survey.widest, survey.rows)

@@ -1,0 +1,12 @@
+test "a course takes 18 holes, and is read back as it was saved" {
+  var course = Course.sample()
+  while course.with_added(Hole(:dogleg)) is some(longer) { course = longer }
+  expect course.holes.size == 18 and course.open == 17
+  expect json.try_decode<Course>(json.encode(course)) == course
+}
+
+test "a hole with an impossible rail isn't read" {
+  saved = json.encode(Hole(:rainbow))
+  expect json.try_decode<Hole>(saved.replace(`"bow":240`, `"bow":488`)) is not none
+  expect json.try_decode<Hole>(saved.replace(`"bow":240`, `"bow":489`)) is none
+}
