@@ -82,8 +82,6 @@ proof fn straddles(a: Segment, b: Segment, i: Int, j: Int, n: Int) {
   claim not a.has_to_one_side(b)
 
   prove a.side_of(b.from) * (n - j) + a.side_of(b.to) * j == 0
-
-  mean_is_between(a.side_of(b.from), a.side_of(b.to), j, n)
 }
 
 proof fn mean_is_between(first: Int, second: Int, i: Int, n: Int) {

@@ -65,6 +65,8 @@ pub proof fn too_tight_means_under_the_limit(rail: Rail, limit: BendLimit, top: 
 
   spec rise = 8 * rail.bow.abs()
   spec squares = rail.squared_span() + 4 * rail.bow * rail.bow
+
+  // The squared radius cancels out of Pythagoras, which leaves radius = squares / rise.
   prove rise * top == squares * bottom
   equal_fractions_compare_alike(squares, rise, top, bottom, limit * quarters_per_inch)
 }

@@ -29,7 +29,9 @@ pub fn widest_run(row: [Outcome]) -> Run {
     }
 
     if not drops_at(row, at) { start = at + 1 }
-    prove every run: Run { skips(row, run, start - 1) } by { runs_skip_misses(row, run, start - 1) }
+
+    // No run reaches back past the latest miss.
+    prove every run: Run { skips(row, run, start - 1) }
 
     size = at + 1 - start
     if widest.size < size <= row.size { widest = Run { start, size } }
@@ -40,12 +42,6 @@ pub fn widest_run(row: [Outcome]) -> Run {
 
 spec fn skips(row: [Outcome], run: Run, at: Int) -> Bool {
   if all_drop(row, run) { at < run.start or at >= run.start + run.size }
-}
-
-proof fn runs_skip_misses(row: [Outcome], run: Run, at: Int) {
-  require not drops_at(row, at)
-
-  claim skips(row, run, at)
 }
 
 // Every stretch of the row that has this outcome, for drawing. These stop at the end of the row.
