@@ -2,7 +2,7 @@ import json { Json }
 import ./arc { Arc }
 import ./materials { Materials, ball_radius, contact_distance, cup_radius }
 import ./plot { Spot }
-import ./rail { Rail }
+import ./rail { Rail, keeps_what_it_can }
 import ./vector { Vector }
 
 // Each rail is marked with a letter, on the plan and on the lumber.
@@ -49,6 +49,15 @@ fn Layout.has_rail_within(self, distance: F64, point: Vector) -> Bool {
 // Flattens each unbuildable rail just enough.
 pub fn Layout.eased(self) -> Layout {
   claim every rail in result.rails { not rail.is_too_tight(result.materials.bend_limit) }
+  claim result == Layout { ..self, rails: result.rails } and result.rails.size == @rails.size
+  claim every i, rail in @rails {
+    keeps_what_it_can(result.rails[i], rail, @materials.bend_limit)
+  }
+
+  // A rail that wasn't marked is left as the volunteer drew it.
+  claim every i, rail in @rails {
+    rail.is_too_tight(@materials.bend_limit) or result.rails[i] == rail
+  }
 
   Layout { ..self, rails: @rails.map(rail => rail.eased(@materials.bend_limit)) }
 }

@@ -8,6 +8,12 @@ test "only the rails that are tighter than the material are unbuildable" {
   expect Layout { ..open, rails, materials: Materials { bend_limit: 40 } }.unbuildable() == [1, 3]
 }
 
+test "easing flattens just the unbuildable rails, and changes nothing else" {
+  rails = [32, 48, 0, -72].map(bow => wall.with_bow(bow))
+  bent = Layout { ..open, rails, materials: Materials { bend_limit: 40 } }
+  expect bent.eased() == Layout { ..bent, rails: [32, 32, 0, -32].map(bow => wall.with_bow(bow)) }
+}
+
 test "the tee needs 1.59 inches from a rail's center line, and the cup needs 3.715" {
   expect Layout { ..open, tee: Spot { x: 40, y: 206 } }.obstruction() == :tee_on_rail
   expect Layout { ..open, tee: Spot { x: 40, y: 207 } }.obstruction() is none

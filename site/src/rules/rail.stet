@@ -84,11 +84,26 @@ pub proof fn stiffer_is_never_easier(rail: Rail, supple: BendLimit, stiff: BendL
   claim rail.is_too_tight(stiff)
 }
 
+// Whether `eased` is between the same stakes, and has all of the rail's bow that can be built.
+pub spec fn keeps_what_it_can(eased: Rail, rail: Rail, limit: BendLimit) -> Bool {
+  eased.start == rail.start
+    and eased.end == rail.end
+    and min(rail.bow, 0) <= eased.bow <= max(rail.bow, 0)
+    and every other: Rail {
+      if other.start == rail.start
+          and other.end == rail.end
+          and eased.bow.abs() < other.bow.abs() <= rail.bow.abs() {
+        other.is_too_tight(limit)
+      }
+    }
+}
+
 // Flattens the rail just enough that it can be built.
 pub fn Rail.eased(self, limit: BendLimit) -> Rail {
   claim not result.is_too_tight(limit)
   claim result.start == @start and result.end == @end
   claim if not @is_too_tight(limit) { result == self }
+  claim keeps_what_it_can(result, self, limit)
 
   var rail = self
   while rail.is_too_tight(limit) { rail = Rail { ..rail, bow: rail.bow - rail.bow.sign() } }
