@@ -12,6 +12,24 @@ pub spec fn all_drop(row: [Outcome], run: Run) -> Bool {
   run.size <= row.size and every at in run.start..run.start + run.size { drops_at(row, at) }
 }
 
+pub proof fn drops_within(row: [Outcome], run: Run, at: Int) {
+  require all_drop(row, run) and run.start <= at < run.start + run.size
+
+  claim at < 2 * row.size and row[if at < row.size { at } else { at - row.size }] is :drops
+
+  prove drops_at(row, at)
+}
+
+pub proof fn no_run_no_drop(row: [Outcome]) {
+  require every run: Run {
+    if all_drop(row, run) { run.size == 0 }
+  }
+
+  claim row.count(outcome => outcome is :drops) == 0
+
+  if row.find(:drops) is some(start) { prove all_drop(row, Run { start, size: 1 }) }
+}
+
 // Of several that are as wide, this returns the first to end. Its size is 0 if nothing drops.
 pub fn widest_run(row: [Outcome]) -> Run {
   claim all_drop(row, result)
@@ -46,6 +64,17 @@ spec fn skips(row: [Outcome], run: Run, at: Int) -> Bool {
 
 // Every stretch of the row that has this outcome, for drawing. These stop at the end of the row.
 pub fn stretches(row: [Outcome], wanted: Outcome) -> List<Run> {
+  claim every run in result {
+    run.start + run.size <= row.size
+      and every at in run.start..run.start + run.size { row[at] == wanted }
+  }
+
+  claim every at, outcome in row {
+    if outcome == wanted {
+      any run in result { run.start <= at < run.start + run.size }
+    }
+  }
+
   var found = List<Run>(), start = 0
   for at in 0..=row.size {
     if row.get(at) == wanted { continue }

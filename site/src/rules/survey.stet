@@ -41,9 +41,22 @@ pub fn Survey.of(layout: Layout) -> Survey? {
       and is_widest(survey.widest, survey.rows)
   }
 
+  // The scorecard shows a best putt whenever the count isn't zero, and that putt drops.
+  claim if result is some(survey) and survey.drop_count > 0 {
+    best = survey.widest.middle()
+    survey.rows[best.strength][best.aim] is :drops
+  }
+
+  claim if result is some(survey) {
+    (rating(survey.widest.run.size) is :no_ace) == (survey.drop_count == 0)
+  }
+
   rows = fire_fan(try Green.of(layout))
   drop_count = rows.sum(row => row.count(outcome => outcome is :drops))
-  Survey { drop_count, widest: widest_opening(rows), rows }
+  widest = widest_opening(rows)
+  proof run_is_empty_only_if_nothing_drops(widest, rows)
+  proof middle_drops(widest, rows[widest.strength])
+  Survey { drop_count, widest, rows }
 }
 
 // The prover accepts this only if nothing but the layout can change the answer.
@@ -65,17 +78,20 @@ fn fire_fan(green: Green) -> List<List<Outcome>> {
   List.filled_by(strength_count, strength => crossings.map(met => cup.outcome(met, strength)))
 }
 
+// No strength has a wider run, and no softer one has a run that's as wide.
 spec fn is_widest(opening: Opening, rows: [List<Outcome>]) -> Bool {
   opening.strength < rows.size
     and all_drop(rows[opening.strength], opening.run)
-    and every row in rows {
+    and every strength, row in rows {
       every run: Run {
-        if all_drop(row, run) { run.size <= opening.run.size }
+        if all_drop(row, run) {
+          run.size < opening.run.size
+            or (run.size == opening.run.size and opening.strength <= strength)
+        }
       }
     }
 }
 
-// A tie goes to the softer putt.
 fn widest_opening(rows: [List<Outcome>]) -> Opening {
   require rows.size == strength_count
   claim is_widest(result, rows)
@@ -87,6 +103,31 @@ fn widest_opening(rows: [List<Outcome>]) -> Opening {
   }
 
   widest
+}
+
+proof fn run_is_empty_only_if_nothing_drops(widest: Opening, rows: [List<Outcome>]) {
+  require is_widest(widest, rows)
+
+  claim (widest.run.size == 0) == (rows.sum(row => row.count(outcome => outcome is :drops)) == 0)
+
+  if widest.run.size == 0 {
+    prove every row in rows { row.count(outcome => outcome is :drops) == 0 } by {
+      runs.no_run_no_drop(row)
+    }
+  } else {
+    runs.drops_within(rows[widest.strength], widest.run, widest.run.start)
+    prove rows[widest.strength].count(outcome => outcome is :drops) > 0
+  }
+}
+
+proof fn middle_drops(opening: Opening, row: [Outcome]) {
+  require row.size == aim_count and all_drop(row, opening.run)
+
+  claim if opening.run.size > 0 { row[opening.middle().aim] is :drops }
+
+  if opening.run.size > 0 {
+    runs.drops_within(row, opening.run, opening.run.start + opening.run.size / 2)
+  }
 }
 
 pub table Rating | title: Str | advice: Str {
@@ -106,4 +147,10 @@ pub table rating(run_size: Size) -> Rating {
   12..=23 => :fair
   24..=47 => :friendly
   else    => :giveaway
+}
+
+pub proof fn wider_is_never_rated_harder(narrow: Size, wide: Size) {
+  require narrow <= wide
+
+  claim Int(rating(narrow)) <= Int(rating(wide))
 }

@@ -32,6 +32,21 @@ test "it doesn't matter in what order, or from which end, the rails were drawn" 
   expect Route(Green.of(layout) else return, aim) == Route(try Green.of(redrawn), aim)
 }
 
+// Each run is a strength, a first aim and a size.
+fn rows_with(runs: [(Int, Int, Int)]) -> List<List<Outcome>> {
+  var rows = List.filled(strength_count, List.filled(aim_count, Outcome.misses))
+  for (strength, start, size) in runs {
+    for at in start..start + size { rows[strength][at % aim_count] = :drops }
+  }
+
+  rows
+}
+
+test "the best putt is the middle of the softest of the widest runs, even behind the tee" {
+  rows = rows_with([(2, 100, 4), (7, aim_count - 1, 5), (9, 20, 5)])
+  expect widest_opening(rows).middle() == Putt { aim: 1, strength: 7 }
+}
+
 expect Opening { run: Run { start: aim_count - 1, size: 3 } }.aims() == [aim_count - 1, 0, 1]
 
 test "the ratings begin at 1, 3, 6 and 12 degrees" {
