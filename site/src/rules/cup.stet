@@ -7,20 +7,31 @@ const capture_speed = 64.0
 
 // A place where a ball's center comes over the rim. `off_center` is how far its line misses the
 // middle of the cup by, as a share of the radius.
-pub data Crossing { slowing: Slowing, off_center: F64 }
+pub data Crossing { slowing: Slowing, off_center: F64 } where off_center.abs() <= 1.0
 
 pub fn Crossing.is_reached(self, strength: Strength) -> Bool {
   @slowing.squared_speed(strength) >= 0.0
 }
 
 // A ball that's off center has less of the cup to fall into, so it has to be slower.
-pub fn Crossing.speed_limit(self) -> F64 {
-  share = @off_center.abs()
-  if share <= 1.0 { capture_speed * (1.0 - share * share) } else { 0.0 }
-}
+pub fn Crossing.speed_limit(self) -> F64 { capture_speed * (1.0 - @off_center * @off_center) }
 
 pub fn Crossing.catches(self, strength: Strength) -> Bool {
   0.0 <= @slowing.squared_speed(strength) <= @speed_limit() * @speed_limit()
+}
+
+// Whatever the limit's formula, aiming wider of the middle never saves a putt that's too fast.
+pub proof fn wider_is_never_easier(near: Crossing, wide: Crossing) {
+  require near.off_center.abs() <= wide.off_center.abs()
+
+  claim wide.speed_limit() <= near.speed_limit() + 1e-9
+  claim if wide.off_center.abs() == 1.0 { wide.speed_limit() == 0.0 }
+}
+
+// The limit falls from 64 inches a second in the middle of the cup, to nothing at its edge.
+pub spec fn is_slow_enough(squared_speed: F64, off_center: F64) -> Bool {
+  limit = 64.0 * (1.0 - off_center * off_center)
+  0.0 <= squared_speed <= limit * limit
 }
 
 pub type Outcome = drops | rolls_over | misses
@@ -43,6 +54,11 @@ pub fn outcome(crossings: [Crossing], strength: Strength) -> Outcome {
         and 0.0 <= crossing.slowing.squared_speed(strength) <= 64.0 * 64.0 {
       result is :drops
     }
+  }
+
+  // The limit is lower for a ball that's off center, and it's all that turns a ball away.
+  claim (result is :drops) == any crossing in crossings {
+    is_slow_enough(crossing.slowing.squared_speed(strength), crossing.off_center)
   }
 
   if crossings.any(crossing => crossing.catches(strength)) { return :drops }
