@@ -20,6 +20,8 @@ pub fn Ray.after(self, distance: F64) -> Vector { @origin + @direction * distanc
 pub data Contact { distance: F64, normal: Vector }
 
 pub fn Ray.contact_with(self, arc: Arc) -> Contact? {
+  claim if result is some(contact) { not contact.distance < 0.0 }
+
   face = if arc.circle is some(circle) {
     nearer(@outer_contact(arc, circle), @inner_contact(arc, circle))
   } else {

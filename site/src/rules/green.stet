@@ -27,12 +27,30 @@ pub type Green {
   pub readonly cushion: Cushion,
   pub readonly drag: F64,
 }
+  claim @cup.is_near_plot()
+  // Every carpet slows a ball.
+  claim 20.0 <= @drag <= 150.0
 
 pub fn Green.of(layout: Layout) -> Green? {
   claim (result is none) == (layout.obstruction() is not none)
   claim if result is some(green) {
     green.tee == layout.tee and every rail in layout.rails {
       any wall in green.walls { wall.fence == Fence(left_to_right(rail)) }
+    }
+  }
+
+  // The ball is played against the layout's own cup, materials and rails, and against no others.
+  claim if result is some(green) {
+    identical(green.cup, Vector.at(layout.cup))
+      and identical(green.cushion, Cushion(layout.materials))
+      and green.drag == speed.carpet_drag(layout.materials)
+  }
+
+  claim if result is some(green) {
+    every wall in green.walls {
+      any rail in layout.rails {
+        wall.fence == Fence(left_to_right(rail)) and identical(wall.arc, Arc(left_to_right(rail)))
+      }
     }
   }
 
@@ -67,8 +85,16 @@ pub fn Green.line_up(self, aim: Aim) -> Ray {
 
 // The first wall that the ball would meet within this distance, by its position in `walls`.
 pub fn Green.first_contact(self, ray: Ray, reach: F64) -> (Int, Contact)? {
+  claim if result is some((_, contact)) { 0.0 <= contact.distance < reach }
+
   var first: (Int, Contact)? = none, nearest = reach
   for i, wall in @walls {
+    invariant if first is some((_, met)) {
+      met.distance == nearest and 0.0 <= nearest < reach
+    } else {
+      identical(nearest, reach)
+    }
+
     if ray.contact_with(wall.arc) is some(contact) and contact.distance < nearest {
       first = (i, contact)
       nearest = contact.distance

@@ -14,6 +14,11 @@ const ramp_speed = 72.0
 
 // How much the carpet takes off a ball's squared speed in an inch.
 pub fn carpet_drag(materials: Materials) -> F64 {
+  claim 20.0 <= result <= 150.0
+
+  // A ball that comes off the ramp stops after the distance that was entered, in tenths of a foot.
+  claim (result * 1.2 * F64(materials.carpet_roll.units)).is_near(72.0 * 72.0, 1e-6)
+
   inches_rolled = F64(materials.carpet_roll.units) * 12.0 / 10.0
   ramp_speed * ramp_speed / inches_rolled
 }

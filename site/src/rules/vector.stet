@@ -14,6 +14,9 @@ pub fn Vector.nearest_spot(self) -> Spot {
   Spot.nearest(nearest_quarters(@x), nearest_quarters(@y))
 }
 
+// The proofs about rounding need some limit on a position, and this is far past any ball.
+pub fn Vector.is_near_plot(self) -> Bool { @x.abs() <= 1000.0 and @y.abs() <= 1000.0 }
+
 pub fn Vector.dot(self, other: Vector) -> F64 { @x * other.x + @y * other.y }
 
 pub fn Vector.length(self) -> F64 { @dot(self).sqrt() }
