@@ -13,6 +13,7 @@ const least_slide = 5.0 / 7.0
 
 // The center of a ball, and the direction that it's rolling in, whose length is 1.
 pub data Ray { origin: Vector, direction: Vector }
+  where origin.is_near_plot() and direction.is_unit()
 
 pub fn Ray.after(self, distance: F64) -> Vector { @origin + @direction * distance }
 

@@ -5,9 +5,9 @@ import ./speed { Slowing, Strength }
 // is the usual figure for golf, 1.63 m/s.
 const capture_speed = 64.0
 
-// A place where a ball's center comes over the rim. `off_center` is how far its line misses the
-// middle of the cup by, as a share of the radius.
-pub data Crossing { slowing: Slowing, off_center: F64 } where off_center.abs() <= 1.0
+// A place where a ball's center comes over the rim, `distance` inches along its leg. `off_center`
+// is how far its line misses the middle of the cup by, as a share of the radius.
+pub data Crossing { distance: F64, slowing: Slowing, off_center: F64 } where off_center.abs() <= 1.0
 
 pub fn Crossing.is_reached(self, strength: Strength) -> Bool {
   @slowing.squared_speed(strength) >= 0.0

@@ -2,7 +2,7 @@
 const firm: Strength = 12
 
 fn arriving(speed: F64, off_center: F64 = 0.0) -> Crossing {
-  Crossing { slowing: Slowing { lost: 120.0 * 120.0 - speed * speed }, off_center }
+  Crossing { distance: 0.0, slowing: Slowing { lost: 120.0 * 120.0 - speed * speed }, off_center }
 }
 
 expect outcome([], firm) == :misses

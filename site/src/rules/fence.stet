@@ -23,11 +23,18 @@ pub fn Point.at(spot: Spot) -> Point {
 }
 
 pub fn Point.nearest(position: Vector) -> Point {
+  claim if position.x.abs() <= 1e6 and position.y.abs() <= 1e6 { result.is_at(position) }
+
   scaled = position * ticks_per_inch
   Point { x: Int(scaled.x.round()), y: Int(scaled.y.round()) }
 }
 
 pub fn Point.position(self) -> Vector { Vector { x: F64(@x), y: F64(@y) } / ticks_per_inch }
+
+// This allows half a tick for rounding.
+pub fn Point.is_at(self, position: Vector) -> Bool {
+  @position().x.is_near(position.x, 0.0005) and @position().y.is_near(position.y, 0.0005)
+}
 
 // Whether the point that's i / n of the way along `a` is also j / n of the way along `b`.
 spec fn meet_at(a: Segment, b: Segment, i: Int, j: Int, n: Int) -> Bool {

@@ -1,6 +1,7 @@
 // One putt in full, to draw, play back and describe.
 import ./green { Green }
-import ./route { Leg, Route }
+import ./leg { Leg }
+import ./route { Route }
 import ./speed { Strength }
 import ./survey { Putt }
 import ./vector { Vector }
@@ -57,11 +58,9 @@ fn Roll.follow(edit self, leg: Leg, strength: Strength) -> Bool {
 
 fn Roll.advance(edit self, leg: Leg, squared_speed: F64, distance: F64) {
   (before, after) = (squared_speed.sqrt(), max(squared_speed - distance * @drag, 0.0).sqrt())
-  (from, to) = (leg.move.from.position(), leg.move.to.position())
-  position = if distance < leg.length { from + (to - from) * (distance / leg.length) } else { to }
   time = @seconds() + 2.0 * (before - after) / @drag
   @marks[@marks.size - 1].speed = before
-  @marks.push(Mark { position, time, speed: 0.0 })
+  @marks.push(Mark { position: leg.position_after(distance), time, speed: 0.0 })
 }
 
 pub fn Roll.seconds(self) -> F64 { @marks[@marks.size - 1].time }

@@ -25,10 +25,19 @@ pub fn carpet_drag(materials: Materials) -> F64 {
 
 // All that has slowed a ball since the tee. One value serves for every strength.
 pub data Slowing { share_kept: F64 = 1.0, lost: F64 = 0.0 }
+  where 0.0 <= share_kept <= 1.0 and 0.0 <= lost <= 1e9
 
 // This is negative if a putt of this strength stops before it gets here.
 pub fn Slowing.squared_speed(self, strength: Strength) -> F64 {
   launch_speed(strength) * launch_speed(strength) * @share_kept - @lost
+}
+
+pub fn Slowing.distance_to_rest(self, strength: Strength, drag: F64) -> F64 {
+  proved require 20.0 <= drag <= 150.0
+
+  claim 0.0 <= result <= 2000.0
+
+  max(@squared_speed(strength), 0.0) / drag
 }
 
 pub fn Slowing.after_roll(self, distance: F64, drag: F64) -> Slowing {

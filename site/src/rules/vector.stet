@@ -21,6 +21,15 @@ pub fn Vector.dot(self, other: Vector) -> F64 { @x * other.x + @y * other.y }
 
 pub fn Vector.length(self) -> F64 { @dot(self).sqrt() }
 
+pub fn Vector.squared_distance(self, other: Vector) -> F64 { (other - self).dot(other - self) }
+
+// The point that's this share of the way to the other.
+pub fn Vector.toward(self, other: Vector, share: F64) -> Vector { self + (other - self) * share }
+
+pub fn Vector.is_unit(self) -> Bool {
+  @x.abs() <= 1.1 and @y.abs() <= 1.1 and @dot(self).is_near(1.0, 1e-12)
+}
+
 pub fn Vector.unit(self) -> Vector { self / @length() }
 
 // A quarter turn to the left, as seen from above.
