@@ -95,6 +95,8 @@ pub data Bounce { direction: Vector, speed_kept: F64 }
 
 // Neither part of the answer depends on how fast the ball is going.
 pub fn Cushion.bounce(self, direction: Vector, normal: Vector) -> Bounce {
+  claim not result.speed_kept > 1.0
+
   (into, along) = (max(-direction.dot(normal), 0.0), direction.dot(normal.left()))
   out = into * @restitution
   rubbed_off = @friction * (into + max(out, least_lift))

@@ -6,7 +6,7 @@ import ./fence { Fence, Segment, stays_clear }
 import ./layout { Layout }
 import ./plot { Spot }
 import ./rail { Rail }
-import ./speed
+import ./speed { Drag }
 import ./vector { Vector }
 
 // The fan goes all the way round the tee, in quarters of a degree.
@@ -25,11 +25,9 @@ pub type Green {
   pub readonly tee: Spot,
   pub readonly cup: Vector,
   pub readonly cushion: Cushion,
-  pub readonly drag: F64,
+  pub readonly drag: Drag,
 }
   claim @cup.is_near_plot()
-  // Every carpet slows a ball.
-  claim 20.0 <= @drag <= 150.0
 
 pub fn Green.of(layout: Layout) -> Green? {
   claim (result is none) == (layout.obstruction() is not none)

@@ -4,25 +4,21 @@ import ./cup { Crossing }
 import ./fence { Point, Segment }
 import ./green { Green }
 import ./materials { cup_radius }
-import ./speed { Slowing }
+import ./speed { Distance, Slowing, is_slower_by }
 import ./vector { Vector }
 
 part proofs/leg
-
-// In inches. The hardest putt rolls about 1,700 on the fastest carpet.
-pub const longest_leg = 2000.0
 
 // `move` is `length` inches of the ray, in the fence's whole numbers. `slowing` is as of its start,
 // and `banks` counts the rails that came before it.
 pub type Leg {
   pub readonly ray: Ray,
-  pub readonly length: F64,
+  pub readonly length: Distance,
   pub readonly move: Segment,
   pub readonly slowing: Slowing,
   pub readonly banks: Int,
   pub readonly crossing: Crossing?,
 }
-  claim 0.0 <= @length <= longest_leg
   claim @move.from.is_at(@ray.origin) and @move.to.is_at(@ray.after(@length))
   claim if @crossing is some(crossing) { 0.0 <= crossing.distance <= @length }
 
@@ -30,15 +26,16 @@ pub fn Leg.new(
   green: Green,
   from: Point,
   ray: Ray,
-  length: F64,
+  length: Distance,
   slowing: Slowing,
   banks: Int,
 ) -> Leg {
-  proved require from.is_at(ray.origin) and 0.0 <= length <= longest_leg
+  proved require from.is_at(ray.origin)
 
   claim result.move.from == from and identical(result.ray, ray)
   claim identical(result.length, length) and identical(result.slowing, slowing)
   claim has_true_crossing(result, green.cup) and misses_no_crossing(result, green.cup)
+  claim is_slowed_to_rim(result.crossing, slowing, green.drag)
 
   move = Segment { from, to: Point.nearest(ray.after(length)) }
   leg = Leg { ray, length, move, slowing, banks, crossing: cross_cup(green, ray, length, slowing) }
@@ -90,10 +87,14 @@ spec fn comes_past_rim(leg: Leg, cup: Vector, distance: F64) -> Bool {
     and is_past_rim(leg.position_after(distance), cup)
 }
 
-fn cross_cup(green: Green, ray: Ray, length: F64, slowing: Slowing) -> Crossing? {
-  proved require 0.0 <= length <= longest_leg
+// The speed that the cup judges is the leg's own, less what the carpet takes on the way there.
+pub spec fn is_slowed_to_rim(found: Crossing?, start: Slowing, drag: F64) -> Bool {
+  crossing = found else return true
+  is_slower_by(crossing.slowing, start, crossing.distance * drag)
+}
 
-  claim is_entry(result, ray, length, green.cup)
+fn cross_cup(green: Green, ray: Ray, length: Distance, slowing: Slowing) -> Crossing? {
+  claim is_entry(result, ray, length, green.cup) and is_slowed_to_rim(result, slowing, green.drag)
 
   rim = try ray.entry(green.cup, cup_radius)
   proof entry_is_at_cup(ray, green.cup)

@@ -4,9 +4,9 @@ import ./bounce { Ray }
 import ./cup { Crossing }
 import ./fence { Point, stays_clear }
 import ./green { Aim, Green }
-import ./leg { Leg, has_true_crossing, misses_no_crossing }
+import ./leg { Leg, has_true_crossing, is_slowed_to_rim, misses_no_crossing }
 import ./plot
-import ./speed { Slowing, hardest }
+import ./speed { Slowing, hardest, is_no_faster }
 
 // This is enough to ride about ten times round a full circle.
 const max_legs = 1000
@@ -27,8 +27,22 @@ pub spec fn is_fair_path(legs: [Leg], green: Green) -> Bool {
   }
 }
 
+// Whether the ball leaves the tee at the speed that it was hit, and leaves each rail no faster than
+// the carpet brought it there.
+spec fn never_gains_speed(legs: [Leg], drag: F64) -> Bool {
+  every i, leg in legs {
+    if i == 0 {
+      leg.slowing.share_kept == 1.0 and leg.slowing.lost == 0.0
+    } else {
+      is_no_faster(leg.slowing, legs[i - 1].slowing, legs[i - 1].length * drag)
+    }
+  }
+}
+
 pub fn Route.new(green: Green, aim: Aim) -> Route {
   claim is_fair_path(result.legs, green)
+  claim never_gains_speed(result.legs, green.drag)
+  claim every leg in result.legs { is_slowed_to_rim(leg.crossing, leg.slowing, green.drag) }
   claim every leg in result.legs {
     has_true_crossing(leg, green.cup) and misses_no_crossing(leg, green.cup)
   }
@@ -37,6 +51,12 @@ pub fn Route.new(green: Green, aim: Aim) -> Route {
   var slowing = Slowing {}, banks = 0, last_wall: Int? = none
   for _ in 0..max_legs {
     invariant from.is_at(ray.origin)
+    invariant is_fair_path(legs, green) and never_gains_speed(legs, green.drag)
+    invariant if legs.last() is some(last) {
+      from == last.move.to and is_no_faster(slowing, last.slowing, last.length * green.drag)
+    } else {
+      from == Point.at(green.tee) and slowing.share_kept == 1.0 and slowing.lost == 0.0
+    }
 
     (to_rest, to_edge) = (slowing.distance_to_rest(hardest, green.drag), distance_out(ray))
     hit = green.first_contact(ray, min(to_rest, to_edge))
@@ -51,7 +71,7 @@ pub fn Route.new(green: Green, aim: Aim) -> Route {
     bounce = green.cushion.bounce(ray.direction, contact.normal)
     ray = Ray { origin: ray.after(length), direction: bounce.direction }
     from = leg.move.to
-    slowing = slowing.after_roll(length, green.drag).after_bounce(bounce.speed_kept)
+    slowing = slowing.after_bank(length, green.drag, bounce.speed_kept)
 
     // Riding round a curve takes many small bounces, which count as one bank.
     if last_wall != wall { banks += 1 }

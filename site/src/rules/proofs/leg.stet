@@ -73,9 +73,7 @@ proof fn rounded_line_is_near(
   to: F64,
   distance: F64,
 ) {
-  require origin.abs() <= 1000.0
-    and heading.abs() <= 1.1
-    and 0.0 <= distance <= length <= longest_leg
+  require origin.abs() <= 1000.0 and heading.abs() <= 1.1 and 0.0 <= distance <= length <= 2000.0
   require from.is_near(origin, 0.0005) and to.is_near(origin + heading * length, 0.0005)
 
   spec rounded = if distance < length { from + (to - from) * (distance / length) } else { to }
@@ -90,7 +88,7 @@ proof fn rounded_line_is_near(
 
 // This has to hold for a leg of any length, however near to zero.
 proof fn share_is_a_fraction(distance: F64, length: F64) {
-  require 0.0 <= distance < length <= longest_leg
+  require 0.0 <= distance < length <= 2000.0
 
   claim 0.0 <= distance / length <= 1.0
   claim (distance / length * length).is_near(distance, 1e-5)
@@ -113,9 +111,7 @@ proof fn share_of_line_is_near(
   distance: F64,
   share: F64,
 ) {
-  require origin.abs() <= 1000.0
-    and heading.abs() <= 1.1
-    and 0.0 <= distance <= length <= longest_leg
+  require origin.abs() <= 1000.0 and heading.abs() <= 1.1 and 0.0 <= distance <= length <= 2000.0
   require from.is_near(origin, 0.0005) and to.is_near(origin + heading * length, 0.0005)
   require 0.0 <= share <= 1.0 and (share * length).is_near(distance, 1e-5)
 
@@ -193,7 +189,7 @@ proof fn aside_is_the_miss(ray: Ray, cup: Vector) {
 }
 
 proof fn no_entry_is_missed(ray: Ray, cup: Vector, distance: F64) {
-  require cup.is_near_plot() and 0.0 <= distance <= longest_leg
+  require cup.is_near_plot() and 0.0 <= distance <= 2000.0
   require ray.after(0.0).squared_distance(cup) > squared_radius + 0.001
   require ray.after(distance).squared_distance(cup) <= squared_radius - 0.001
 
@@ -205,7 +201,7 @@ proof fn no_entry_is_missed(ray: Ray, cup: Vector, distance: F64) {
 }
 
 proof fn root_comes_first(ahead: F64, aside: F64, distance: F64) {
-  require ahead.abs() <= 4500.0 and aside.abs() <= 4500.0 and 0.0 <= distance <= longest_leg
+  require ahead.abs() <= 4500.0 and aside.abs() <= 4500.0 and 0.0 <= distance <= 2000.0
   require squares(ahead - 0.0, aside) >= squared_radius + 0.0005
   require squares(ahead - distance, aside) <= squared_radius - 0.0005
 
