@@ -30,7 +30,7 @@ pub fn Roll.new(green: Green, putt: Putt) -> Roll {
   roll.finish = match route.ending {
     :stops => :stops
     :leaves_plot => :leaves_plot
-    :too_many_legs | :stopped_by_fence => :jams
+    :too_many_legs | :stopped_by_fence(_) => :jams
   }
 
   roll

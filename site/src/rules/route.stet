@@ -7,6 +7,7 @@ import ./green { Aim, Green }
 import ./leg { Leg, has_true_crossing, is_slowed_to_rim, misses_no_crossing }
 import ./plot
 import ./speed { Slowing, hardest, is_no_faster }
+import ./vector { Vector }
 
 // This is enough to ride about ten times round a full circle.
 const max_legs = 1000
@@ -14,8 +15,9 @@ const max_legs = 1000
 // A ball is out once it's this many inches off the plot.
 const out_of_bounds = 6.0
 
-// What happens to the hardest putt at the end of the last leg.
-pub type Ending = stops | leaves_plot | too_many_legs | stopped_by_fence
+// What happens to the hardest putt at the end of the last leg. `stopped_by_fence` has the leg that
+// was refused.
+pub type Ending = stops | leaves_plot | too_many_legs | stopped_by_fence(Leg)
 
 pub data Route { legs: List<Leg>, ending: Ending }
 
@@ -39,8 +41,30 @@ spec fn never_gains_speed(legs: [Leg], drag: F64) -> Bool {
   }
 }
 
+// A route can't end early. It has no legs only if a fence refused the first.
+spec fn ends_for_its_reason(route: Route, green: Green) -> Bool {
+  match route.ending {
+    :stops =>
+      route.legs.last() is some(leg) and leg.slowing.stops_after(leg.length, hardest, green.drag)
+    :leaves_plot => route.legs.last() is some(leg) and is_out(leg.ray.after(leg.length))
+    :too_many_legs => route.legs.size == 1000
+    :stopped_by_fence(leg) => leg.move.from == (route.legs.last()?.move.to else Point.at(green.tee))
+      and any wall in green.walls { not stays_clear(leg.move, wall.fence) }
+  }
+}
+
+spec fn is_out(ball: Vector) -> Bool {
+  is_past_edge(ball.x, F64(plot.width_inches)) or is_past_edge(ball.y, F64(plot.depth_inches))
+}
+
+spec fn is_past_edge(position: F64, size: F64) -> Bool {
+  position < -5.99 or position > size + 5.99
+}
+
 pub fn Route.new(green: Green, aim: Aim) -> Route {
   claim is_fair_path(result.legs, green)
+  claim ends_for_its_reason(result, green)
+  claim if result.legs.first() is some(leg) { identical(leg.ray, green.line_up(aim)) }
   claim never_gains_speed(result.legs, green.drag)
   claim every leg in result.legs { is_slowed_to_rim(leg.crossing, leg.slowing, green.drag) }
   claim every leg in result.legs {
@@ -49,8 +73,10 @@ pub fn Route.new(green: Green, aim: Aim) -> Route {
 
   var legs = List<Leg>(), ray = green.line_up(aim), from = Point.at(green.tee)
   var slowing = Slowing {}, banks = 0, last_wall: Int? = none
-  for _ in 0..max_legs {
-    invariant from.is_at(ray.origin)
+  spec aimed = ray
+  for count in 0..max_legs {
+    invariant from.is_at(ray.origin) and legs.size == count
+    invariant identical(if count == 0 { ray } else { legs[0].ray }, aimed)
     invariant is_fair_path(legs, green) and never_gains_speed(legs, green.drag)
     invariant if legs.last() is some(last) {
       from == last.move.to and is_no_faster(slowing, last.slowing, last.length * green.drag)
@@ -59,10 +85,11 @@ pub fn Route.new(green: Green, aim: Aim) -> Route {
     }
 
     (to_rest, to_edge) = (slowing.distance_to_rest(hardest, green.drag), distance_out(ray))
-    hit = green.first_contact(ray, min(to_rest, to_edge))
-    length = if hit is some((_, contact)) { contact.distance } else { min(to_rest, to_edge) }
+    reach = if to_edge < to_rest { to_edge } else { to_rest }
+    hit = green.first_contact(ray, reach)
+    length = if hit is some((_, contact)) { contact.distance } else { reach }
     leg = Leg(green, from, ray, length, slowing, banks)
-    if not green.allows(leg.move) { return Route { legs, ending: :stopped_by_fence } }
+    if not green.allows(leg.move) { return Route { legs, ending: :stopped_by_fence(leg) } }
 
     legs.push(leg)
     (wall, contact) = hit
@@ -85,6 +112,7 @@ pub fn Route.crossings(self) -> List<Crossing> { @legs.filter_map(leg => leg.cro
 
 fn distance_out(ray: Ray) -> F64 {
   claim result >= 0.0
+  claim if result <= 2000.0 { is_out(ray.after(result)) }
 
   min(
     distance_past(ray.origin.x, ray.direction.x, F64(plot.width_inches)),
@@ -94,7 +122,12 @@ fn distance_out(ray: Ray) -> F64 {
 
 // How far a ball rolls before it's out along one axis, on which the plot goes from 0 to `size`.
 fn distance_past(position: F64, heading: F64, size: F64) -> F64 {
-  if heading == 0.0 { return F64.infinity() }
+  proved require position.abs() <= 1000.0 and heading.abs() <= 1.1 and 0.0 <= size <= 1000.0
+
+  claim result >= 0.0
+  claim if result <= 2000.0 { is_past_edge(position + heading * result, size) }
+
+  if heading.abs() < 1e-30 { return F64.infinity() }
   edge = if heading > 0.0 { size + out_of_bounds } else { -out_of_bounds }
   max((edge - position) / heading, 0.0)
 }

@@ -3,7 +3,6 @@ import ./helpers { Tangle, board, ten_footer }
 import ./layout { Layout }
 import ./materials { Materials, contact_distance }
 import ./plot { Spot }
-import ./vector { Vector }
 import ./rail
 
 fn ends_at(leg: Leg, x: F64, y: F64) -> Bool {
@@ -52,11 +51,24 @@ test "a ball rides round half a circle, and loses about what was entered at each
   expect last.slowing.share_kept.sqrt().is_near(0.8 * 0.8, 0.03)
 }
 
+test "a ball that's still going round a ring after 1,000 bounces is given up on" {
+  // The tee is against the top of the ring, and the aim is along it.
+  layout = Layout {
+    rails: [board(60, 66, 60, 78, bow: 6), board(60, 78, 60, 66, bow: 6)],
+    tee: Spot { x: 240, y: 271 },
+    cup: Spot { x: 720, y: 271 },
+    materials: Materials { curve_loss: 0 },
+  }
+
+  route = Route(try Green.of(layout), straight_at_cup)
+  expect route.ending is :too_many_legs and route.legs.size == 1000
+}
+
 // The proof keeps the ball's center off the middle of a rail. This asks more: that no part of the
 // ball gets into the wood, and that the fence never has to step in.
 fn keeps_out_of_the_wood(green: Green, aim: Aim) -> Bool {
   route = Route(green, aim)
-  route.ending != :stopped_by_fence and route.legs.all(leg => {
+  route.ending is not :stopped_by_fence(_) and route.legs.all(leg => {
     (from, to) = (leg.move.from.position(), leg.move.to.position())
     steps = Int(leg.length) + 1
     (steps + 1).all_below(i => {

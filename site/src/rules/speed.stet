@@ -37,7 +37,13 @@ pub fn Slowing.squared_speed(self, strength: Strength) -> F64 {
   launch_speed(strength) * launch_speed(strength) * @share_kept - @lost
 }
 
+pub spec fn Slowing.stops_after(self, distance: F64, strength: Strength, drag: F64) -> Bool {
+  (distance * drag).is_near(max(@squared_speed(strength), 0.0), 1e-6)
+}
+
 pub fn Slowing.distance_to_rest(self, strength: Strength, drag: Drag) -> Distance {
+  claim @stops_after(result, strength, drag)
+
   max(@squared_speed(strength), 0.0) / drag
 }
 
