@@ -4,7 +4,7 @@ import ./cup { Crossing }
 import ./fence { Point, Segment }
 import ./green { Green }
 import ./materials { cup_radius }
-import ./speed { Distance, Slowing, is_slower_by }
+import ./speed { Distance, Slowing, Strength, is_slower_by }
 import ./vector { Vector }
 
 part proofs/leg
@@ -48,6 +48,10 @@ pub fn Leg.new(
 pub fn Leg.position_after(self, distance: F64) -> Vector {
   (from, to) = (@move.from.position(), @move.to.position())
   if distance < @length { from.toward(to, distance / @length) } else { to }
+}
+
+pub fn Leg.sinks(self, strength: Strength) -> Bool {
+  @crossing is some(crossing) and crossing.catches(strength)
 }
 
 // These two allow a hundredth of an inch for rounding.

@@ -6,7 +6,7 @@ import ./fence { Point, stays_clear }
 import ./green { Aim, Green }
 import ./leg { Leg, has_true_crossing, is_slowed_to_rim, misses_no_crossing }
 import ./plot
-import ./speed { Slowing, hardest, is_no_faster }
+import ./speed { Slowing, Strength, hardest, is_no_faster }
 import ./vector { Vector }
 
 // This is enough to ride about ten times round a full circle.
@@ -109,6 +109,13 @@ pub fn Route.new(green: Green, aim: Aim) -> Route {
 }
 
 pub fn Route.crossings(self) -> List<Crossing> { @legs.filter_map(leg => leg.crossing) }
+
+// The count only sees the list of crossings, so this ties its verdict back to the legs.
+pub proof fn drops_on_some_leg(route: Route, strength: Strength) {
+  claim if route.crossings() returns crossings {
+    (cup.outcome(crossings, strength) is :drops) == any leg in route.legs { leg.sinks(strength) }
+  }
+}
 
 fn distance_out(ray: Ray) -> F64 {
   claim result >= 0.0

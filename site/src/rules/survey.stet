@@ -1,10 +1,12 @@
 // Fires the whole fan, and rates the hole.
-import ./cup { Outcome }
+import ./cup { Outcome, is_slow_enough }
 import ./green { Aim, Green, aim_count, straight_at_cup }
 import ./layout { Layout }
-import ./route { Route }
+import ./leg { is_at_cup }
+import ./route { Route, is_fair_path }
 import ./runs { Run, all_drop, widest_run }
 import ./speed { Strength, strength_count }
+import ./vector { Vector }
 
 pub const putt_count = aim_count * strength_count
 
@@ -64,6 +66,25 @@ pub proof fn same_layout_same_count(a: Layout, b: Layout) {
   require a == b
 
   claim Survey.of(a)?.drop_count == Survey.of(b)?.drop_count
+}
+
+// This puts the rules together. A putt is only counted if the ball gets from the tee to the
+// layout's cup without touching a fence, and is slow enough when it's there.
+pub proof fn no_false_ace(layout: Layout, aim: Aim, strength: Strength) {
+  claim if Survey.of(layout) returns some(survey)
+      and Green.of(layout) returns some(green)
+      and Route(green, aim) returns path
+      and survey.rows[strength][aim] is :drops {
+    is_fair_path(path.legs, green) and any leg in path.legs {
+      leg.crossing is some(crossing)
+        and is_at_cup(leg.position_after(crossing.distance), Vector.at(layout.cup))
+        and is_slow_enough(crossing.slowing.squared_speed(strength), crossing.off_center)
+    }
+  }
+
+  if Green.of(layout) returns some(green) and Route(green, aim) returns path {
+    route.drops_on_some_leg(path, strength)
+  }
 }
 
 fn fire_fan(green: Green) -> List<List<Outcome>> {
