@@ -5,8 +5,9 @@ import ./arc { Arc }
 import ./plot { Spot }
 import ./rail { Rail }
 import ./vector { Vector }
+import ./wood { Wood }
 
-const ticks_per_quarter = 256
+pub const ticks_per_quarter = 256
 const ticks_per_inch = F64(ticks_per_quarter * plot.quarters_per_inch)
 
 // A fence strays at most this many inches from its rail's center line, so it's inside the wood.
@@ -127,6 +128,23 @@ pub type Fence { pub readonly points: List<Point>, bounds: Bounds }
   claim every point in @points { @bounds.has(point) }
 
 pub fn Fence.new(rail: Rail) -> Fence {
+  claim result.points.first() == Point.at(rail.start) and result.points.last() == Point.at(rail.end)
+
+  // It's inside the rail all the way, so nothing can get through the wood without meeting it.
+  claim every i in 1..result.points.size {
+    Wood(rail).has_all_of(Segment { from: result.points[i - 1], to: result.points[i] })
+  }
+
+  (fence, wood) = (lay_out(rail), Wood(rail))
+  for i in 1..fence.points.size {
+    piece = Segment { from: fence.points[i - 1], to: fence.points[i] }
+    if not wood.encloses(piece) { panic("a fence has strayed from its rail") }
+  }
+
+  fence
+}
+
+fn lay_out(rail: Rail) -> Fence {
   claim result.points.first() == Point.at(rail.start) and result.points.last() == Point.at(rail.end)
 
   arc = Arc(rail)

@@ -26,3 +26,12 @@ test "a fence is inside its rail's wood" (start: Spot, end: Spot, bow: rail.Bow)
     expect Arc(board).distance_to((points[i - 1] + points[i]) / 2.0) < 0.251
   }
 }
+
+test "the shortest and longest rails pass the fence's own check, at every bow" {
+  (x, y) = each((12, 0), (0, 13), (9, 8), (40, 31), (1152, 0), (1, 576), (1152, 576))
+  straight = Rail { start: Spot { x: 0, y: 0 }, end: Spot { x, y } }
+  deepest = straight.with_bow(plot.width).bow
+  for bow in -deepest..=deepest {
+    expect Fence(straight.with_bow(bow)).points.last() == Point.at(straight.end)
+  }
+}
