@@ -46,8 +46,17 @@ pub fn Leg.new(
 
 // Where the ball is on the move that the fence checked, once it has rolled this many inches.
 pub fn Leg.position_after(self, distance: F64) -> Vector {
+  claim if not distance < 0.0 { is_on(result, @move) }
+
   (from, to) = (@move.from.position(), @move.to.position())
   if distance < @length { from.toward(to, distance / @length) } else { to }
+}
+
+pub spec fn is_on(ball: Vector, move: Segment) -> Bool {
+  (from, to) = (move.from.position(), move.to.position())
+  identical(ball, to) or any share: F64 {
+    0.0 <= share <= 1.0 and identical(ball, from.toward(to, share))
+  }
 }
 
 pub fn Leg.sinks(self, strength: Strength) -> Bool {

@@ -1,33 +1,94 @@
 // One putt in full, to draw, play back and describe.
+import ./cup
+import ./fence { Point }
 import ./green { Green }
-import ./leg { Leg }
+import ./leg { Leg, is_at_cup, is_on }
 import ./route { Route }
-import ./speed { Strength }
+import ./speed { Drag, Strength }
 import ./survey { Putt }
 import ./vector { Vector }
 
 pub type Finish = drops(speed: F64) | stops | leaves_plot | jams
 
-// Where the ball is at some time, in seconds, and its speed as it goes on from there.
-pub data Mark { position: Vector, time: F64, speed: F64 }
+// The ball comes onto the leg at `speed`, and rolls `distance` inches of it. The times are in
+// seconds.
+type Stage { leg: Leg, distance: F64, speed: F64, start_time: F64, end_time: F64 }
+  claim @distance >= 0.0
 
-pub data Roll {
-  marks: List<Mark> = [],
-  drag: F64,
-  finish: Finish = :stops,
-  banks: Int = 0,
-  speed_over_cup: F64? = none,  // Its speed when it first rolled over the cup, if it did.
+fn Stage.end(self) -> Vector { @leg.position_after(@distance) }
+
+pub type Roll {
+  tee: Point,
+  stages: List<Stage> = [],
+  drag: Drag,
+  pub readonly finish: Finish = :stops,
+  pub readonly banks: Int = 0,
+  // Its speed when it first rolled over the cup, if it did.
+  pub readonly speed_over_cup: F64? = none,
 }
 
 pub fn Roll.new(green: Green, putt: Putt) -> Roll {
-  route = Route(green, putt.aim)
-  var roll = Roll { drag: green.drag }
-  roll.marks.push(Mark { position: Vector.at(green.tee), time: 0.0, speed: 0.0 })
-  for leg in route.legs {
-    if not roll.follow(leg, putt.strength) { return roll }
+  claim follows(result, Route(green, putt.aim).legs) and result.tee == Point.at(green.tee)
+
+  // A putt that you watch drops just if it was counted as dropping, and then it ends at the cup.
+  claim (result.finish is :drops(_))
+    == (cup.outcome(Route(green, putt.aim).crossings(), putt.strength) is :drops)
+  claim if result.finish is :drops(_) { is_at_cup(result.end(), green.cup) }
+
+  way = Route(green, putt.aim)
+  proof route.drops_on_some_leg(way, putt.strength)
+  Roll.along(way, green, putt.strength)
+}
+
+// Whether the ball takes these legs in order, and finishes each before it begins the next.
+spec fn follows(roll: Roll, legs: [Leg]) -> Bool {
+  roll.stages.size <= legs.size and every i, stage in roll.stages {
+    identical(stage.leg, legs[i])
+      and (stage.distance == stage.leg.length or i == roll.stages.size - 1)
+  }
+}
+
+fn Roll.along(way: Route, green: Green, strength: Strength) -> Roll {
+  claim follows(result, way.legs) and result.tee == Point.at(green.tee)
+  claim (result.finish is :drops(_)) == any leg in way.legs { leg.sinks(strength) }
+  claim if result.finish is :drops(_) {
+    result.stages.last() is some(last)
+      and last.leg.crossing is some(crossing)
+      and identical(last.distance, crossing.distance)
   }
 
-  roll.finish = match route.ending {
+  // The count has the last word, so that rounding can't stop a ball short of its drop.
+  is_counted = way.legs.any(leg => leg.sinks(strength))
+  var roll = Roll { tee: Point.at(green.tee), drag: green.drag }
+  for at, leg in way.legs {
+    invariant roll.stages.size == at and roll.finish is :stops and roll.tee == Point.at(green.tee)
+    invariant every i, stage in roll.stages {
+      identical(stage.leg, way.legs[i]) and stage.distance == stage.leg.length
+    }
+
+    invariant every i in 0..at { not way.legs[i].sinks(strength) }
+
+    if leg.crossing is some(crossing) and crossing.is_reached(strength) {
+      at_rim = crossing.slowing.squared_speed(strength).sqrt()
+      if crossing.catches(strength) {
+        roll.advance(leg, strength, crossing.distance)
+        roll.finish = :drops(at_rim)
+        return roll
+      }
+
+      if roll.speed_over_cup is none { roll.speed_over_cup = at_rim }
+    }
+
+    to_rest = leg.slowing.distance_to_rest(strength, green.drag)
+    if to_rest < leg.length and not is_counted {
+      roll.advance(leg, strength, to_rest)
+      return roll
+    }
+
+    roll.advance(leg, strength, leg.length)
+  }
+
+  roll.finish = match way.ending {
     :stops => :stops
     :leaves_plot => :leaves_plot
     :too_many_legs | :stopped_by_fence(_) => :jams
@@ -36,47 +97,60 @@ pub fn Roll.new(green: Green, putt: Putt) -> Roll {
   roll
 }
 
-// Returns true if the ball gets to the end of the leg.
-fn Roll.follow(edit self, leg: Leg, strength: Strength) -> Bool {
-  @banks = leg.banks
+fn Roll.advance(edit self, leg: Leg, strength: Strength, distance: F64) {
+  proved require distance >= 0.0
+
   squared_speed = max(leg.slowing.squared_speed(strength), 0.0)
-  if leg.crossing is some(crossing) and crossing.is_reached(strength) {
-    at_rim = crossing.slowing.squared_speed(strength)
-    if crossing.catches(strength) {
-      @advance(leg, squared_speed, (squared_speed - at_rim) / @drag)
-      @finish = :drops(at_rim.sqrt())
-      return false
-    }
-
-    if @speed_over_cup is none { @speed_over_cup = at_rim.sqrt() }
-  }
-
-  to_rest = squared_speed / @drag
-  @advance(leg, squared_speed, min(leg.length, to_rest))
-  to_rest >= leg.length
-}
-
-fn Roll.advance(edit self, leg: Leg, squared_speed: F64, distance: F64) {
   (before, after) = (squared_speed.sqrt(), max(squared_speed - distance * @drag, 0.0).sqrt())
-  time = @seconds() + 2.0 * (before - after) / @drag
-  @marks[@marks.size - 1].speed = before
-  @marks.push(Mark { position: leg.position_after(distance), time, speed: 0.0 })
+  start_time = @seconds()
+  end_time = start_time + 2.0 * (before - after) / @drag
+  @stages.push(Stage { leg, distance, speed: before, start_time, end_time })
+  @banks = leg.banks
 }
 
-pub fn Roll.seconds(self) -> F64 { @marks[@marks.size - 1].time }
+pub fn Roll.seconds(self) -> F64 { @stages.last()?.end_time else 0.0 }
 
-pub fn Roll.end(self) -> Vector { @marks[@marks.size - 1].position }
+pub fn Roll.end(self) -> Vector {
+  last = @stages.last() else return @tee.position()
+  last.end()
+}
 
-pub fn Roll.path(self) -> List<Vector> { @marks.map(mark => mark.position) }
+pub fn Roll.path(self) -> List<Vector> { [@tee.position()] + @stages.map(stage => stage.end()) }
 
 pub fn Roll.position_at(self, time: F64) -> Vector {
-  next = max(@marks.partition_point(mark => mark.time <= time), 1)
-  to = @marks.get(next) else return @end()
-  from = @marks[next - 1]
-  if to.position == from.position { return from.position }
+  claim if @stages.is_empty() {
+    identical(result, @tee.position())
+  } else {
+    any stage in @stages { is_on(result, stage.leg.move) }
+  }
+
+  stage = @stages.get(@stages.partition_point(it => it.end_time <= time)) else return @end()
 
   // The drag comes off the squared speed, so the deceleration is half of it.
-  elapsed = time - from.time
-  distance = from.speed * elapsed - @drag / 4.0 * elapsed * elapsed
-  from.position + (to.position - from.position).unit() * distance
+  elapsed = time - stage.start_time
+  distance = stage.speed * elapsed - @drag / 4.0 * elapsed * elapsed
+  stage.leg.position_after(distance.clamp(0.0, stage.distance))
+}
+
+// Whenever you look, the ball is on the tee, or on a move that touches no fence.
+pub proof fn watched_ball_is_clear_of_fences(green: Green, putt: Putt, time: F64) {
+  claim if Roll(green, putt) returns roll
+      and roll.position_at(time) returns ball
+      and Route(green, putt.aim) returns way {
+    identical(ball, Point.at(green.tee).position()) or any leg in way.legs {
+      is_on(ball, leg.move)
+        and every wall in green.walls { fence.stays_clear(leg.move, wall.fence) }
+    }
+  }
+}
+
+// Each line of the trail that's drawn runs along one of those moves, from its start.
+pub proof fn trail_cuts_no_corner(green: Green, putt: Putt) {
+  claim if Roll(green, putt) returns roll
+      and roll.path() returns path
+      and Route(green, putt.aim) returns way {
+    path.size <= way.legs.size + 1 and every i in 0..path.size - 1 {
+      identical(path[i], way.legs[i].move.from.position()) and is_on(path[i + 1], way.legs[i].move)
+    }
+  }
 }

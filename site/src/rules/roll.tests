@@ -1,6 +1,7 @@
 import ./cup { Outcome }
-import ./green { aim_count, straight_at_cup }
-import ./helpers { board, ten_footer }
+import ./green { Aim, aim_count, straight_at_cup }
+import ./helpers { Tangle, board, ten_footer }
+import ./materials { contact_distance }
 import ./patterns { Pattern }
 import ./survey { Survey }
 
@@ -43,4 +44,50 @@ test "every putt that's played ends as the survey says" {
       expect seen == row[aim]
     }
   }
+}
+
+test "a ball comes off a backboard at its rebound speed, and slows from there" {
+  // From 108 inches a second, it's doing 75.397 at the board, after 1.5094 seconds. It leaves at
+  // 0.7 of that, so in a quarter of a second it comes back 13.194 inches, less 0.675 for the
+  // carpet.
+  roll = straight_putt(10)
+  expect roll.position_at(1.5094).x.is_near(198.41, 0.01)
+  expect roll.position_at(1.7594).x.is_near(198.41 - 12.519, 0.01)
+}
+
+test "a ball is on the tee until it's hit" {
+  expect straight_putt(10).position_at(-1.0) == Vector { x: 60.0, y: 72.0 }
+}
+
+// Follows a putt at 60 frames a second, as the page does.
+fn watch(green: Green, putt: Putt) {
+  roll = Roll(green, putt)
+  var before = Vector.at(green.tee)
+  for frame in 0..Int(roll.seconds() * 60.0) + 2 {
+    time = F64(frame) / 60.0
+    ball = roll.position_at(time)
+    expect green.walls.all(wall => wall.arc.distance_to(ball) > contact_distance - 0.002)
+
+    // It doesn't jump, or outrun a ball that only the carpet has slowed.
+    top_speed = speed.launch_speed(putt.strength) - green.drag / 2.0 * (time - 1.0 / 60.0)
+    expect (ball - before).length() <= top_speed / 60.0 + 0.002
+    before = ball
+  }
+
+  expect before == roll.end() and roll.path().last() == before
+}
+
+test "a ball that's watched keeps out of the wood, after banks and round curves" {
+  green = try Green.of(Pattern.all[each(0..Pattern.all.size)].layout())
+  for aim in 0..aim_count by 3 {
+    watch(green, Putt { aim, strength: aim % speed.strength_count })
+  }
+}
+
+test "a ball that's watched keeps out of the wood in any tangle of rails" (
+  tangle: Tangle,
+  aim: Aim,
+  strength: Strength,
+) {
+  watch(Green.of(tangle.layout()) else return, Putt { aim, strength })
 }
