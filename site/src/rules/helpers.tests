@@ -35,3 +35,22 @@ pub fn Tangle.layout(self) -> Layout {
   (tee, cup) = (scattered(@tee +% 1000), scattered(@cup +% 2000))
   Layout { rails, tee, cup, materials: @materials }
 }
+
+// Reads a printed length, such as 4' 7⅝", as inches.
+pub fn read_tape(text: Str) -> F64? {
+  (first, second) = (try text.strip_suffix(`"`)).cut_text("' ")
+  inches = second else return read_inches(first)
+  12.0 * F64(try first.to_int()) + try read_inches(inches)
+}
+
+fn read_inches(text: Str) -> F64? {
+  fractions = [
+    ("½", 0.5), ("¼", 0.25), ("¾", 0.75), ("⅛", 0.125), ("⅜", 0.375), ("⅝", 0.625), ("⅞", 0.875),
+  ]
+  for (sign, fraction) in fractions {
+    whole = text.strip_suffix(sign) else continue
+    return if whole.is_empty() { fraction } else { F64(try whole.to_int()) + fraction }
+  }
+
+  F64(try text.to_int())
+}

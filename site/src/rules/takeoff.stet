@@ -45,6 +45,8 @@ pub fn total_length(layout: Layout) -> Text {
 }
 
 fn stake_number(layout: Layout, spot: Spot) -> Int {
+  claim stakes(layout).get(result - 1) == spot
+
   1 + (stakes(layout).find(spot) else panic("every rail ends at a stake"))
 }
 
@@ -90,15 +92,22 @@ table station_spacing(span: Int) -> Int {
   else    => 12
 }
 
-fn stations(arc: Arc) -> List<Station> {
-  spacing = station_spacing(Int(arc.span))
-  var found = List<Station>()
-  for along in spacing..Int(arc.span.ceil()) by spacing {
-    found.push(Station {
-      along: tape.long(F64(along)),
-      offset: tape.short(arc.offset_at(F64(along))),
-    })
-  }
+// The inches along a string at which its rail's offset is given.
+fn marks_along(span: F64) -> List<Int> {
+  require 3.0 <= span <= 1000.0
 
-  found
+  // They're evenly spaced, at most a foot apart, and go on to the last that fits on the string.
+  claim result.size >= 2 and 1 <= result[0] <= 12
+  claim every i in 1..result.size { result[i] == result[i - 1] + result[0] }
+  claim result.last() is some(last) and last < Int(span.ceil()) <= last + result[0]
+
+  spacing = station_spacing(Int(span))
+  List.filled_by((Int(span.ceil()) - 1) / spacing, i => (i + 1) * spacing)
+}
+
+fn stations(arc: Arc) -> List<Station> {
+  marks_along(arc.span).map(along => Station {
+    along: tape.long(F64(along)),
+    offset: tape.short(arc.offset_at(F64(along))),
+  })
 }

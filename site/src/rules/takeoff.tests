@@ -1,5 +1,8 @@
-import ./helpers { board, ten_footer }
+import ./green { Green }
+import ./helpers { Tangle, board, read_tape, ten_footer }
 import ./materials { Materials }
+import ./rail { Rail }
+import ./vector { Vector }
 
 // The second rail has a radius of 30 inches.
 fn hook() -> Layout {
@@ -36,3 +39,128 @@ test "a curve has an offset every so often, and says which side they're on" {
 }
 
 expect places(hook()).last() == Place { mark: "Stake 3", from_left: `8' 4"`, from_top: `5' 8"` }
+
+fn marks_of(rail: Rail) -> List<Text> {
+  curves(ten_footer([rail]))[0].stations.map(station => "{station.along} {station.offset}")
+}
+
+test "a short rail has a mark at every inch, or at every third" {
+  // The radii are 5 and 10 inches, so the offsets are √(5² - d²) - 3 and √(10² - d²) - 6.
+  expect marks_of(board(10, 20, 18, 20, bow: 2))
+    == [`1" 1"`, `2" 1⅝"`, `3" 1⅞"`, `4" 2"`, `5" 1⅞"`, `6" 1⅝"`, `7" 1"`]
+  expect marks_of(board(10, 20, 26, 20, bow: -4))
+    == [`3" 2⅝"`, `6" 3¾"`, `9" 4"`, `1' 0" 3⅛"`, `1' 3" 1⅛"`]
+}
+
+// The string's length is in quarter inches.
+fn first_mark(string: plot.Across) -> F64? {
+  rail = Rail { start: Spot { x: 0, y: 9 }, end: Spot { x: string, y: 9 }, bow: 4 }
+  read_tape(curves(ten_footer([rail]))[0].stations[0].along)
+}
+
+test "the marks get further apart at strings of one, three and eight feet" {
+  expect [12, 47, 48, 143, 144, 383, 384].filter_map(string => first_mark(string))
+    == [1.0, 1.0, 3.0, 3.0, 6.0, 6.0, 12.0]
+}
+
+// From here on, a crew builds the hole from the printed words alone.
+
+const sixteenth = 1.0 / 16.0 + 1e-4
+
+fn find_mark(sheet: [Place], mark: Str) -> Vector? {
+  found = try sheet.first_where(it => it.mark == mark)
+  Vector { x: try read_tape(found.from_left), y: try read_tape(found.from_top) }
+}
+
+// Returns the first stake, a peg at each offset, and the last stake.
+fn peg_out(sheet: [Place], curve: Curve) -> List<Vector>? {
+  words = curve.directions.replace(",", "").replace(".", "")
+  ["Walk", "from", "stake", first, "to", "stake", last, "and", "measure", "to", "your", hand] =
+    words.words().list() else return none
+  (from, to) = (try find_mark(sheet, "Stake {first}"), try find_mark(sheet, "Stake {last}"))
+  ahead = (to - from).unit()
+
+  // Someone who walks away from the plot's left edge has its top edge on their left.
+  aside = match hand {
+    "left" => Vector { x: ahead.y, y: -ahead.x }
+    "right" => Vector { x: -ahead.y, y: ahead.x }
+    else => return none
+  }
+
+  var pegs: List<Vector> = [from]
+  for station in curve.stations {
+    pegs.push(
+      from + ahead * (try read_tape(station.along)) + aside * (try read_tape(station.offset))
+    )
+  }
+
+  pegs + [to]
+}
+
+// Measures a rail as a wheel would, with no formula for its length.
+fn paced_length(arc: Arc) -> F64 {
+  points = List.filled_by(2001, i => arc.point_at(F64(i) / 2000.0))
+  List.filled_by(2000, i => (points[i + 1] - points[i]).length()).sum()
+}
+
+fn expect_true_cut(layout: Layout, rail: Rail, cut: Cut) {
+  (first, last) = cut.stakes.cut_text(" to ")
+  (from, to) = (Vector.at(rail.start), Vector.at(rail.end))
+  expect find_mark(places(layout), "Stake {first}") == from
+  expect find_mark(places(layout), "Stake {last else ""}") == to
+
+  (span, bow) = ((to - from).length(), F64(rail.bow.abs()) / 4.0)
+  expect read_tape(cut.length) is some(length)
+    and length.is_near(paced_length(Arc(rail)), sixteenth)
+  expect read_tape(cut.span) is some(string) and string.is_near(span, sixteenth)
+  expect read_tape(cut.bow) == bow
+  expect (cut.radius == "straight") == (rail.bow == 0)
+  if rail.bow == 0 { return }
+
+  radius = read_tape(cut.radius) else panic("a bent rail has a radius")
+  expect -1e-9 < span * span / (8.0 * bow) + bow / 2.0 - radius < 0.125
+  expect cut.is_unbuildable == (radius < F64(layout.materials.bend_limit))
+}
+
+// The pegs go from one end of the rail to the other, along a wall that the ball was played against.
+fn expect_true_pegs(green: Green, rail: Rail, pegs: [Vector]) {
+  arc = Arc(rail)
+  expect pegs.size >= 4 and pegs.first() == arc.start and pegs.last() == arc.end
+  expect pegs.all(peg => arc.distance_to(peg) <= sixteenth)
+  expect green.walls.any(wall => pegs.all(peg => wall.arc.distance_to(peg) <= sixteenth))
+  for i in 1..pegs.size {
+    expect 0.0 < (pegs[i] - pegs[i - 1]).dot(arc.forward) <= min(arc.span / 3.0, 12.0) + 1e-9
+  }
+}
+
+fn build_from_sheet(layout: Layout, green: Green) {
+  (sheet, cuts, bends) = (places(layout), cut_list(layout), curves(layout))
+  expect find_mark(sheet, "Tee") == Vector.at(green.tee) and find_mark(sheet, "Cup") == green.cup
+  expect bends.size == layout.rails.count(rail => rail.bow != 0)
+  expect read_tape(total_length(layout)) is some(total)
+    and total.is_near(green.walls.sum(wall => paced_length(wall.arc)), sixteenth + 0.002)
+  for i, rail in layout.rails {
+    expect_true_cut(layout, rail, cuts[i])
+    if rail.bow == 0 { continue }
+
+    curve = bends.first_where(it => it.rail == cuts[i].rail) else panic("a bent rail has offsets")
+    expect_true_pegs(green, rail, peg_out(sheet, curve) else panic("the sheet can be read"))
+  }
+}
+
+test "a crew that follows the sheet builds the hole that was played" (tangle: Tangle) {
+  build_from_sheet(tangle.layout(), Green.of(tangle.layout()) else return)
+}
+
+test "that goes for a rail of each size, facing any way, from nearly flat to half a circle" {
+  size = each(12, 13, 30, 47, 48, 49, 100, 143, 144, 145, 383, 384, 385)
+  for (across, down) in [(size, 0), (0, size), (size, 1), (size, size), (size, -size / 3)] {
+    straight = Rail { start: Spot { x: 600, y: 150 }, end: Spot { x: 600 + across, y: 150 + down } }
+    for bow in [1, -1, size / 5, -size / 5, size, -size] {
+      for rail in [straight.with_bow(bow), straight.with_bow(bow).reversed()] {
+        layout = Layout { ..ten_footer([rail]), cup: Spot.at_inches(20, 72) }
+        build_from_sheet(layout, try Green.of(layout))
+      }
+    }
+  }
+}
