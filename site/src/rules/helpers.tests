@@ -36,6 +36,25 @@ pub fn Tangle.layout(self) -> Layout {
   Layout { rails, tee, cup, materials: @materials }
 }
 
+pub data Clutter { rails: List<(u8, u8, i8)>, tee: u8, cup: u8, materials: Materials }
+
+// One of 16 by 16 places, two inches apart.
+fn crowded(n: u8) -> Spot {
+  cell = Int(n) * 149 % 256
+  Spot.at_inches(100 + cell % 16 * 2, 50 + cell / 16 * 2)
+}
+
+// Short, tight rails in a small ring. On so coarse a grid, they often meet or line up exactly.
+pub fn Clutter.layout(self) -> Layout {
+  var rails: List<Rail> = [board(89, 65, 141, 65, bow: 26), board(141, 65, 89, 65, bow: 26)]
+  for (start, end, bow) in @rails {
+    if Rail.between(crowded(start), crowded(end), Int(bow)) is some(rail) { rails.push(rail) }
+  }
+
+  rails.truncate(7)
+  Layout { rails, tee: crowded(@tee +% 100), cup: crowded(@cup +% 200), materials: @materials }
+}
+
 // Reads a printed length, such as 4' 7⅝", as inches.
 pub fn read_tape(text: Str) -> F64? {
   (first, second) = (try text.strip_suffix(`"`)).cut_text("' ")

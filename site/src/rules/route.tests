@@ -1,5 +1,5 @@
 import ./green { aim_count, straight_at_cup }
-import ./helpers { Tangle, board, ten_footer }
+import ./helpers { Clutter, Tangle, board, ten_footer }
 import ./layout { Layout }
 import ./materials { Materials, contact_distance }
 import ./plot { Spot }
@@ -80,6 +80,11 @@ fn keeps_out_of_the_wood(green: Green, aim: Aim) -> Bool {
 
 test "a ball keeps out of the wood in any tangle of rails" (tangle: Tangle, aim: Aim) {
   expect keeps_out_of_the_wood(Green.of(tangle.layout()) else return, aim)
+}
+
+test "a ball keeps out of the wood among short, crowded rails" (clutter: Clutter, first: Aim) {
+  green = Green.of(clutter.layout()) else return
+  for aim in first % 30..aim_count by 30 { expect keeps_out_of_the_wood(green, aim) }
 }
 
 test "a ball keeps out of the wood in a thin wedge, a cusp, a tiny hook and a narrow gap" {
