@@ -1,5 +1,11 @@
+import codec
+import json
 import test_tabs { BrowserTab, css, open_tab, role, wait }
 import ./page_helpers { hold, is_at, score }
+import ./rules/course { Hole }
+import ./rules/helpers { Clutter }
+import ./rules/materials { Materials }
+import ./rules/survey { Survey }
 
 with test_tabs
 
@@ -87,4 +93,16 @@ test "a link gives a friend the same hole and score, once, beside their own" {
 
   friend.visit(link.first_bytes(200))
   expect friend.is_visible("That link is damaged. Ask for it again.") and holes(friend).size == 4
+}
+
+// These rails are so lively that a putt banks many times, which magnifies any difference.
+test "the page counts a pinball machine of a hole just as native code does" {
+  set_time_limit(120s)
+  materials = Materials { carpet_roll: 20.0, rebound: 95, curve_loss: 1 }
+  rails: List<(u8, u8, i8)> = [(3, 10, 12), (21, 33, -20), (40, 52, 9), (77, 84, 30)]
+  layout = Clutter { rails, tee: 1, cup: 2, materials }.layout()
+  count = (try Survey.of(layout)).drop_count
+
+  tab = open_tab("/#hole={codec.base64_url(json.encode(Hole { name: "Pinball", layout }))}")
+  expect count > 1000 and score(tab)[2] == "{count.with_commas()} of 36,000"
 }

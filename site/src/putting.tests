@@ -70,6 +70,22 @@ test "the best putt rolls and drops, even if Putt is pressed twice" {
   expect ball_count(tab) == 0 and tab.count(css(".ripple")) == 1
 }
 
+test "the ball is drawn where it is, and then where it stops" {
+  tab = open_tab("/")
+  make_ten_footer(tab)
+  wait(1s)
+  tab.set_frame_rate(10)
+  tab.type("Strength", "0")
+  tab.click("Putt")
+
+  // From 52 inches along, it goes 48 - 10.8 in the first second, and 53⅓ in all.
+  wait(1s)
+  expect tab.attribute(css(".balls"), "d") == "M89.2 90h0"
+  wait(1500ms)
+  expect tab.attribute(css(".balls"), "d") == "M105.33 90h0"
+  expect tab.attribute(css(".resting"), "transform") == "translate(105.33 90)"
+}
+
 test "the fan's balls are picked up when the layout changes" {
   tab = open_tab("/")
   tab.click("Fire the fan")

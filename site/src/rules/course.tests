@@ -1,3 +1,5 @@
+import ./helpers { Tangle }
+
 test "a course takes 18 holes, and is read back as it was saved" {
   var course = Course.sample()
   while course.with_added(Hole(:dogleg)) is some(longer) { course = longer }
@@ -9,4 +11,11 @@ test "a hole with an impossible rail isn't read" {
   saved = json.encode(Hole(:rainbow))
   expect json.try_decode<Hole>(saved.replace(`"bow":240`, `"bow":488`)) is not none
   expect json.try_decode<Hole>(saved.replace(`"bow":240`, `"bow":489`)) is none
+}
+
+test "any hole is read back with just the layout that it had, and so with the same count" (
+  tangle: Tangle,
+) {
+  hole = Hole { name: "Tangle", layout: tangle.layout() }
+  expect json.try_decode<Hole>(json.encode(hole)) == hole
 }
