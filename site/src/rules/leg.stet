@@ -110,7 +110,6 @@ fn cross_cup(green: Green, ray: Ray, length: Distance, slowing: Slowing) -> Cros
   claim is_entry(result, ray, length, green.cup) and is_slowed_to_rim(result, slowing, green.drag)
 
   rim = try ray.entry(green.cup, cup_radius)
-  proof entry_is_at_cup(ray, green.cup)
   if rim.distance > length { return none }
   Crossing {
     distance: rim.distance,

@@ -35,9 +35,7 @@ pub fn Roll.new(green: Green, putt: Putt) -> Roll {
     == (cup.outcome(Route(green, putt.aim).crossings(), putt.strength) is :drops)
   claim if result.finish is :drops(_) { is_at_cup(result.end(), green.cup) }
 
-  way = Route(green, putt.aim)
-  proof route.drops_on_some_leg(way, putt.strength)
-  Roll.along(way, green, putt.strength)
+  Roll.along(Route(green, putt.aim), green, putt.strength)
 }
 
 // Whether the ball takes these legs in order, and finishes each before it begins the next.

@@ -77,7 +77,6 @@ pub fn Route.new(green: Green, aim: Aim) -> Route {
   for count in 0..max_legs {
     invariant from.is_at(ray.origin) and legs.size == count
     invariant identical(if count == 0 { ray } else { legs[0].ray }, aimed)
-    invariant is_fair_path(legs, green) and never_gains_speed(legs, green.drag)
     invariant if legs.last() is some(last) {
       from == last.move.to and is_no_faster(slowing, last.slowing, last.length * green.drag)
     } else {
@@ -134,6 +133,7 @@ fn distance_past(position: F64, heading: F64, size: F64) -> F64 {
   claim result >= 0.0
   claim if result <= 2000.0 { is_past_edge(position + heading * result, size) }
 
+  // The proof needs a divisor that isn't all but zero.
   if heading.abs() < 1e-30 { return F64.infinity() }
   edge = if heading > 0.0 { size + out_of_bounds } else { -out_of_bounds }
   max((edge - position) / heading, 0.0)

@@ -16,8 +16,6 @@ pub proof fn drops_within(row: [Outcome], run: Run, at: Int) {
   require all_drop(row, run) and run.start <= at < run.start + run.size
 
   claim at < 2 * row.size and row[if at < row.size { at } else { at - row.size }] is :drops
-
-  prove drops_at(row, at)
 }
 
 pub proof fn no_run_no_drop(row: [Outcome]) {

@@ -135,9 +135,6 @@ proof fn run_is_empty_only_if_nothing_drops(widest: Opening, rows: [List<Outcome
     prove every row in rows { row.count(outcome => outcome is :drops) == 0 } by {
       runs.no_run_no_drop(row)
     }
-  } else {
-    runs.drops_within(rows[widest.strength], widest.run, widest.run.start)
-    prove rows[widest.strength].count(outcome => outcome is :drops) > 0
   }
 }
 

@@ -92,14 +92,6 @@ proof fn share_is_a_fraction(distance: F64, length: F64) {
 
   claim 0.0 <= distance / length <= 1.0
   claim (distance / length * length).is_near(distance, 1e-5)
-
-  prove 0.0 <= distance / length <= 1.0
-
-  if length < 1e-6 {
-    prove 0.0 <= distance / length * length <= 2e-6
-  } else {
-    prove (distance / length * length).is_near(distance, 1e-5)
-  }
 }
 
 proof fn share_of_line_is_near(
@@ -117,9 +109,7 @@ proof fn share_of_line_is_near(
 
   claim (from + (to - from) * share).is_near(origin + heading * distance, 0.002)
 
-  prove ((from - origin) * share).abs() <= 0.0006
   prove ((to - (origin + heading * length)) * share).abs() <= 0.0006
-  prove ((share * length - distance) * heading).abs() <= 0.0001
 }
 
 proof fn neighbors_are_as_near(rounded: Vector, exact: Vector, cup: Vector) {
@@ -142,8 +132,6 @@ proof fn squares_are_near(a: F64, b: F64) {
   require a.abs() <= 3.1 and b.abs() <= 3.0 and a.is_near(b, 0.0021)
 
   claim (a * a).is_near(b * b, 0.015)
-
-  prove ((a - b) * (a + b)).abs() <= 0.014
 }
 
 proof fn pythagoras(ray: Ray, cup: Vector, distance: F64) {
@@ -174,8 +162,6 @@ proof fn root_is_in_circle(ahead: F64, aside: F64, distance: F64) {
   require identical(distance, max(ahead - (squared_radius - aside * aside).sqrt(), 0.0))
 
   claim 0.0 <= distance <= 5000.0 and squares(ahead - distance, aside) <= squared_radius + 0.0001
-
-  prove squared_radius - aside * aside >= 0.0
 }
 
 proof fn aside_is_the_miss(ray: Ray, cup: Vector) {

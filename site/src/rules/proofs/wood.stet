@@ -28,6 +28,7 @@ proof fn point_is_in_wood(wood: Wood, piece: Segment, i: Int, n: Int) {
   spec y = piece.from.y * (n - i) + piece.to.y * i
   claim wood.has_point(x, y, n)
 
+  // The point is measured along the string, and then square to it.
   Segment { from, to } = wood.string
   measure_is_between(to.x - from.x, to.y - from.y, from, piece, i, n)
   measure_is_between(to.y - from.y, from.x - to.x, from, piece, i, n)
@@ -46,17 +47,6 @@ proof fn measure_is_between(across: Int, down: Int, origin: Point, piece: Segmen
   claim if first >= 0 and second >= 0 { measure >= 0 }
   claim if first <= 0 and second <= 0 { measure <= 0 }
   claim if max(first, second) <= squares(across, down) { measure <= squares(across, down) * n }
-
-  prove measure == first * (n - i) + second * i
-  mean_is_within(first, second, 0, 0, i, n)
-  mean_is_within(first, second, 0, squares(across, down), i, n)
-}
-
-proof fn mean_is_within(first: Int, second: Int, low: Int, high: Int, i: Int, n: Int) {
-  require 0 <= i <= n
-
-  claim if low <= min(first, second) { low * n <= first * (n - i) + second * i }
-  claim if max(first, second) <= high { first * (n - i) + second * i <= high * n }
 }
 
 proof fn point_is_near_ring(ring: Ring, piece: Segment, i: Int, n: Int) {
@@ -83,10 +73,6 @@ proof fn sag_is_bounded(first: Int, second: Int, chord: Int, low: Int, high: Int
   spec mean = first * (n - i) + second * i
   claim low * n * n <= mean * n - i * (n - i) * chord <= high * n * n
 
-  mean_is_within(4 * first, 4 * second, 4 * low + chord, 4 * high, i, n)
-  product_is_not_negative(4 * mean - (4 * low + chord) * n, n)
-  product_is_not_negative(high * n - mean, n)
-  product_is_not_negative(i * (n - i), chord)
   product_is_not_negative((n - 2 * i) * (n - 2 * i), chord)
 }
 
