@@ -38,33 +38,66 @@ a rail, Escape cancels a drag, and Ctrl+Z and Ctrl+Shift+Z undo and redo.
 
 ## The rules that it keeps
 
-The proofs are about calls that return. They don't show that the code never panics.
+The proofs are about calls that return. They don't show that the code never panics. They allow for
+rounding: a hundredth of an inch at the cup's rim, and a thousandth of an inch a second at a bounce.
+They rely on a few ranges that are checked as it runs, such as that a direction's length is 1.
 
 **A ball never passes through a rail.** Each rail has a fence of straight pieces from one end to the
-other, and every move of the ball is checked against the fences in whole numbers. It's proved that a
-putt's route is unbroken from the tee and touches no fence. That holds because a move which failed
-the check would end the putt as a miss. It's only tested that the check never has to step in, that a
-fence lies inside its rail, that the whole ball keeps out of the wood, and that the bounces are
-right.
+other, in whole numbers.
 
-**A ball that's too fast rolls over the cup.** It's proved that no putt is counted as dropping
-unless it comes to the rim at 64 inches a second or less, and that one which is that slow and dead
-center does drop. The lower limit for a ball that's off center is only tested. So is working out
-where a route crosses the cup and how fast, and that a putt which you watch ends as it was counted.
+- *Checked on every call, by checks that are proved:* Every point of a fence is within ⅜ of an inch
+  of its rail's center line, or else the code panics. No move of the ball touches a fence, or else
+  the putt ends there as a miss.
+- *Proved:* A putt is played against all of the layout's rails, and no others. Its route is unbroken
+  from the tee, and goes on until the ball stops, leaves the plot, has bounced 1,000 times or is
+  refused by a fence. The ball that you watch is on that route at every moment, and its trail cuts
+  no corner.
+- *Only tested:* That neither check ever has to step in, that the whole ball keeps out of the wood,
+  and that it bounces only off wood and at the right angle. So is working out a rail's circle from
+  its stakes and its bow.
 
-**The same layout always gives the same count.** It's proved that the count depends on nothing but
-the layout, and that it's the number of the fan's putts that drop. It's only tested that the order
-and the direction in which the rails were drawn don't matter, and that native code and JavaScript
-agree on the sample holes.
+**A ball that's too fast rolls over the cup.** The limit is 64 inches a second for a ball that's dead
+center, 48 halfway to the edge, and nothing at the edge.
 
-**A rail that's bent too tightly is marked as unbuildable.** It's proved that a rail is listed just
-when its exact radius is under the material's limit, and that "Ease to fit" leaves none that is.
+- *Proved:* A putt is counted only if its route comes to the layout's cup, and the ball is within
+  the limit for its line when it's there. Each move that goes into the cup from outside is judged,
+  and drops if it's within the limit. The speed that's judged is what the ball began that move with,
+  less what the carpet took. A ball leaves the tee at the speed that it was hit, and never gains any.
+  A putt that you watch drops just if it was counted, and then it ends at the cup.
+- *Only tested:* How much speed a rail takes, and that no move begins over the cup. So are the timing
+  of a ball that you watch, and where one that misses comes to rest.
 
-**The rating is by the widest run.** It's proved that every putt in the run drops, and that no
-strength has a wider one.
+**The same layout always gives the same count.**
 
-Everything that the page draws, prints and saves is only tested. That includes the marks on the
-plan, and the build sheet's lengths and offsets.
+- *Proved:* The count depends on nothing but the layout, and is the number of the fan's putts that
+  drop.
+- *Only tested:* That the order and the direction in which the rails were drawn don't matter, that a
+  saved or shared hole reads back the same, and that native code and JavaScript agree on a few holes.
+  So are the angle of each aim, and which holes are refused as not playable.
+
+**A rail that's bent too tightly is marked as unbuildable.**
+
+- *Proved:* A rail is listed, and flagged in the cut list, just when its exact radius is under the
+  material's limit. "Ease to fit" leaves none that is. It changes nothing but the bows of those
+  rails, and leaves each the deepest bow that can be built on the same side.
+
+**The rating is by the widest run.**
+
+- *Proved:* Every putt in the run drops, no strength has a wider one, and no softer strength has one
+  as wide. The scorecard's best aim and strength are a putt that drops. A hole is "No ace" just when
+  nothing drops, and a wider run is never rated harder.
+- *Only tested:* Where each rating begins, and that the best aim is the middle of the run.
+
+**The build sheet gives the hole that was played.**
+
+- *Proved:* A stake's number is its place in the list of stakes. A curve has at least two marks,
+  which are evenly spaced, at most a foot apart, and go on to the end of its string.
+- *Only tested:* Every printed figure and side. The tests read the sheet's words back, peg out each
+  curve, and expect it to be within a sixteenth of an inch of the rail that the ball was played
+  against. They hold each cut length to the same.
+
+Everything that the page itself draws, prints and saves is only tested, including the marks on the
+plan.
 
 ## Other things that you'd notice
 
@@ -75,13 +108,15 @@ plan, and the build sheet's lengths and offsets.
 - Where rails meet or cross, that's a joint and not a bend, so it's never marked.
 - A hole with an unbuildable rail is still rated. One isn't if the ball doesn't fit on the tee, or
   between the cup and a rail, or if the tee is in the cup.
+- "Ease to fit" doesn't look at the tee or the cup, so it can move a rail onto or past either.
 - A ball that goes six inches off the plot is a miss. So is one that's still rolling after 1,000
   bounces, which is about ten laps of a circle.
 
 ## The code
 
 - site/src/rules has the geometry, the physics and the claims, with no vars or views. Begin with
-  route.stet and survey.stet.
+  route.stet and survey.stet. The longer proofs are in its proofs folder, and referee.tests has a
+  plain model of the physics, which has to stay apart from the code that it judges.
 - site/src/state has what the page remembers, and site/src/views has what it shows.
 - The page tests are in site/src.
 
