@@ -91,3 +91,9 @@ test "a ball that's watched keeps out of the wood in any tangle of rails" (
 ) {
   watch(Green.of(tangle.layout()) else return, Putt { aim, strength })
 }
+
+test "a putt that dies just inside the edge of the cup drops" {
+  // From 6 ft/s it rolls ten feet, which at 1° wide is 2.09 inches from the middle of the cup.
+  roll = Roll(try Green.of(ten_footer([])), Putt { aim: straight_at_cup + 4, strength: 4 })
+  expect roll.finish is :drops(_) and roll.speed_over_cup is none
+}
