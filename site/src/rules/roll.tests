@@ -1,8 +1,10 @@
 import ./cup { Outcome }
 import ./green { Aim, aim_count, straight_at_cup }
 import ./helpers { Tangle, board, ten_footer }
-import ./materials { contact_distance }
+import ./layout { Layout }
+import ./materials { Materials, contact_distance }
 import ./patterns { Pattern }
+import ./plot { Spot }
 import ./survey { Survey }
 
 fn straight_putt(strength: Strength) -> Roll {
@@ -96,4 +98,15 @@ test "a putt that dies just inside the edge of the cup drops" {
   // From 6 ft/s it rolls ten feet, which at 1° wide is 2.09 inches from the middle of the cup.
   roll = Roll(try Green.of(ten_footer([])), Putt { aim: straight_at_cup + 4, strength: 4 })
   expect roll.finish is :drops(_) and roll.speed_over_cup is none
+}
+
+// The cup is within two inches of where a putt at 6 ft/s gives out, so that many die beside it.
+test "no ball comes to rest over the cup, on any carpet" (materials: Materials, shift: u8) {
+  rolled = materials.carpet_roll.units * 48 / 10
+  (tee, hole) = (Spot { x: 40, y: 288 }, Spot { x: 32 + rolled + Int(shift) % 17, y: 288 })
+  green = try Green.of(Layout { rails: [], tee, cup: hole, materials })
+  for aim in straight_at_cup - 16..=straight_at_cup + 16 {
+    roll = Roll(green, Putt { aim, strength: 4 })
+    expect roll.finish is :drops(_) or (roll.end() - green.cup).length() > 2.125 - 0.002
+  }
 }
