@@ -57,15 +57,17 @@ other, in whole numbers.
   its stakes and its bow.
 
 **A ball that's too fast rolls over the cup.** The limit is 64 inches a second for a ball that's dead
-center, 48 halfway to the edge, and nothing at the edge.
+center, 48 halfway to the edge, and nothing at the edge. But a ball that would stop before it got
+across always drops.
 
-- *Proved:* A putt is counted only if its route comes to the layout's cup, and the ball is within
-  the limit for its line when it's there. Each move that goes into the cup from outside is judged,
-  and drops if it's within the limit. The speed that's judged is what the ball began that move with,
+- *Proved:* A putt is counted only if its route comes to the layout's cup, and the ball is slow
+  enough for its line when it's there. Each move that goes into the cup from outside is judged, and
+  drops if it's slow enough. The speed that's judged is what the ball began that move with,
   less what the carpet took. A ball leaves the tee at the speed that it was hit, and never gains any.
   A putt that you watch drops just if it was counted, and then it ends at the cup.
-- *Only tested:* How much speed a rail takes, and that no move begins over the cup. So are the timing
-  of a ball that you watch, and where one that misses comes to rest.
+- *Only tested:* How much speed a rail takes, that no move begins over the cup, and that no ball is
+  left resting over it. So are the timing of a ball that you watch, and where one that misses comes
+  to rest.
 
 **The same layout always gives the same count.**
 

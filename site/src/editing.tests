@@ -9,7 +9,7 @@ test "with the rails gone, a ten-foot putt gets the score that's expected" {
   tab = open_tab("/")
   expect not tab.is_visible(gap_warning)
   make_ten_footer(tab)
-  expect score(tab) == ["Tough", "1.75°", "20 of 36,000", "straight at the cup", "6 ft/s"]
+  expect score(tab) == ["Tough", "2.25°", "22 of 36,000", "straight at the cup", "6 ft/s"]
   expect tab.is_visible(gap_warning)
 }
 

@@ -7,9 +7,9 @@ test "the map has a bar for each run that drops, with the softest putts at the b
   tab = open_tab("/")
   make_ten_footer(tab)
   wait(1s)
-  drops = "M717 20.5h7" + "M718 19.5h5" + "M718 18.5h5" + "M719 17.5h3"
+  drops = "M716 20.5h9" + "M718 19.5h5" + "M718 18.5h5" + "M719 17.5h3"
   expect tab.attribute(css("#putt-map path.drops"), "d") == drops
-  expect tab.attribute(css("#putt-map path.widest"), "d") == "M717 20.5h7"
+  expect tab.attribute(css("#putt-map path.widest"), "d") == "M716 20.5h9"
   expect (try tab.attribute(css("#putt-map path.rolls-over"), "d")).ends_with("M716 0.5h9")
 
   tab.click("30°")

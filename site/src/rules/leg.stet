@@ -103,7 +103,7 @@ spec fn comes_past_rim(leg: Leg, cup: Vector, distance: F64) -> Bool {
 // The speed that the cup judges is the leg's own, less what the carpet takes on the way there.
 pub spec fn is_slowed_to_rim(found: Crossing?, start: Slowing, drag: F64) -> Bool {
   crossing = found else return true
-  is_slower_by(crossing.slowing, start, crossing.distance * drag)
+  is_slower_by(crossing.slowing, start, crossing.distance * drag) and identical(crossing.drag, drag)
 }
 
 fn cross_cup(green: Green, ray: Ray, length: Distance, slowing: Slowing) -> Crossing? {
@@ -115,5 +115,6 @@ fn cross_cup(green: Green, ray: Ray, length: Distance, slowing: Slowing) -> Cros
     distance: rim.distance,
     slowing: slowing.after_roll(rim.distance, green.drag),
     off_center: (green.cup - ray.origin).dot(ray.direction.left()) / cup_radius,
+    drag: green.drag,
   }
 }

@@ -83,8 +83,8 @@ fn judge_putt(layout: Layout, legs: [Leg], shares: [F64], strength: Strength) ->
     if abreast > 0.0 and miss < 2.125 {
       half_chord = (2.125 * 2.125 - miss * miss).sqrt()
       if abreast - half_chord <= distance {
-        is_held =
-          pace_after(pace, braking, abreast - half_chord) <= 64.0 * (half_chord / 2.125).powi(2)
+        is_held = pace_after(pace, braking, abreast + half_chord) == 0.0
+          or pace_after(pace, braking, abreast - half_chord) <= 64.0 * (half_chord / 2.125).powi(2)
         ruling.outcome = if is_held { :drops } else { :rolls_over }
         if is_held { distance = abreast - half_chord }
       }

@@ -78,12 +78,21 @@ pub proof fn no_false_ace(layout: Layout, aim: Aim, strength: Strength) {
     is_fair_path(path.legs, green) and any leg in path.legs {
       leg.crossing is some(crossing)
         and is_at_cup(leg.position_after(crossing.distance), Vector.at(layout.cup))
-        and is_slow_enough(crossing.slowing.squared_speed(strength), crossing.off_center)
+        and is_slow_enough(
+          crossing.slowing.squared_speed(strength),
+          crossing.off_center,
+          green.drag,
+        )
     }
   }
 
   if Green.of(layout) returns some(green) and Route(green, aim) returns path {
     route.drops_on_some_leg(path, strength)
+    prove every leg in path.legs {
+      if leg.crossing is some(crossing) and crossing.catches(strength) {
+        is_slow_enough(crossing.slowing.squared_speed(strength), crossing.off_center, green.drag)
+      }
+    }
   }
 }
 

@@ -4,14 +4,15 @@ import ./helpers { Tangle, board, ten_footer }
 test "an open ten-foot putt matches the count that's worked out by hand" {
   // To the rim, the carpet takes about 5,092 off the squared speed. So 72, 78, 84 and 90 inches a
   // second arrive at 10, 31, 44 and 55, and 96 arrives at 64.2. Each aim moves the line 0.246 of
-  // the cup's radius, which makes the limits 64, 60, 48, 29 and 2.
+  // the cup's radius, which makes the limits 64, 60, 48, 29 and 2. From 72, a ball stops after
+  // just ten feet, so it drops even on the last of those lines.
   survey = try Survey.of(ten_footer([]))
   counts = survey.rows.map(row => row.count(outcome => outcome is :drops))
-  expect counts[..9] == [0, 0, 0, 0, 7, 5, 5, 3, 0]
-  expect survey.drop_count == 20
+  expect counts[..9] == [0, 0, 0, 0, 9, 5, 5, 3, 0]
+  expect survey.drop_count == 22
   expect survey.rows[3][straight_at_cup] == :misses
     and survey.rows[8][straight_at_cup] == :rolls_over
-  expect survey.widest == Opening { strength: 4, run: Run { start: straight_at_cup - 3, size: 7 } }
+  expect survey.widest == Opening { strength: 4, run: Run { start: straight_at_cup - 4, size: 9 } }
   expect survey.widest.middle() == Putt { aim: straight_at_cup, strength: 4 }
 }
 
