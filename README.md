@@ -111,6 +111,7 @@ plan.
 - A hole with an unbuildable rail is still rated. One isn't if the ball doesn't fit on the tee, or
   between the cup and a rail, or if the tee is in the cup.
 - "Ease to fit" doesn't look at the tee or the cup, so it can move a rail onto or past either.
+- A gap in the rails is warned of if a ball fits through it, and could get to the edge of the plot.
 - A ball that goes six inches off the plot is a miss. So is one that's still rolling after 1,000
   bounces, which is about ten laps of a circle.
 

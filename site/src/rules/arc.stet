@@ -67,6 +67,15 @@ pub fn Arc.distance_to(self, point: Vector) -> F64 {
   ((point - circle.center).length() - circle.radius).abs()
 }
 
+pub fn Arc.nearest_to(self, point: Vector) -> Vector {
+  if not @is_beside(point) or @circle?.center == point {
+    return if (point - @start).length() < (point - @end).length() { @start } else { @end }
+  }
+
+  circle = @circle else return @start + @forward * (point - @start).dot(@forward)
+  circle.center + (point - circle.center).unit() * circle.radius
+}
+
 // A rail's ends are always on the plot, so only the four extremes of its circle can be off it.
 pub fn Arc.is_on_plot(self) -> Bool {
   circle = @circle else return true

@@ -35,4 +35,9 @@ test "the distance is that of the nearest point" (
   point = Vector.at(spot)
   nearest = try List.filled_by(1001, i => (arc.point_at(F64(i) / 1000.0) - point).length()).min()
   expect nearest - arc.length() / 2000.0 - 1e-6 <= arc.distance_to(point) <= nearest + 1e-6
+  expect arc.distance_to(arc.nearest_to(point)) < 1e-6
+  expect (arc.nearest_to(point) - point).length().is_near(arc.distance_to(point), 1e-6)
 }
+
+// All of a bent rail is as near to its center, so an end will do.
+expect is_at(Arc(arch).nearest_to(Vector { x: 24.0, y: 68.0 }), 48.0, 50.0)

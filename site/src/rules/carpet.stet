@@ -19,10 +19,14 @@ pub data Strip { y: Int, left: Int, right: Int }
 pub data Carpet { strips: List<Strip> }
 
 pub fn Carpet.new(layout: Layout) -> Carpet {
-  var cells = List.filled(columns * rows, Cell.bare)
-  for rail in layout.rails { block(edit cells, Arc(rail)) }
+  // From there it could spread to both sides of the rail, which would look like a gap.
+  if layout.obstruction() == :tee_on_rail { return Carpet { strips: [] } }
 
-  // A tee that's tight against a rail may have blocked cells on that side of it.
+  var cells = List.filled(columns * rows, Cell.bare)
+  arcs = layout.rails.map(rail => Arc(rail))
+  for i, arc in arcs { block_rail(edit cells, arc, arcs[..i] + arcs[i + 1..]) }
+
+  // A tee that's tight in a corner may have blocked cells on that side of it.
   (x, y) = (layout.tee.x / quarters_per_inch, layout.tee.y / quarters_per_inch)
   Carpet { strips: flood(edit cells, [(x, y), (x + 1, y), (x, y + 1), (x + 1, y + 1)]) }
 }
@@ -31,18 +35,25 @@ pub fn Carpet.is_enclosed(self) -> Bool {
   @strips.all(strip => 0 < strip.y < rows - 1 and strip.left > 0 and strip.right < columns - 1)
 }
 
-fn block(edit cells: List<Cell>, arc: Arc) {
+// A rail blocks only the cells that its center line goes through, which no ball's center is ever
+// in. The cells are too coarse to say whether a ball fits between two rails, so that's measured,
+// and a line is drawn across wherever it doesn't.
+fn block_rail(edit cells: List<Cell>, arc: Arc, others: [Arc]) {
   steps = Int(arc.length()) + 1
   for step in 0..=steps {
     point = arc.point_at(F64(step) / F64(steps))
-    (near_x, near_y) = (Int(point.x.round()), Int(point.y.round()))
-    for y in max(near_y - 2, 0)..min(near_y + 3, rows) {
-      for x in max(near_x - 2, 0)..min(near_x + 3, columns) {
-        distance = (Vector { x: F64(x), y: F64(y) } - point).length()
-        if distance < contact_distance { cells[y * columns + x] = :blocked }
-      }
+    block(edit cells, point)
+    for other in others {
+      if other.distance_to(point) >= 2.0 * contact_distance { continue }
+      facing = other.nearest_to(point)
+      for share in [0.25, 0.5, 0.75, 1.0] { block(edit cells, point.toward(facing, share)) }
     }
   }
+}
+
+fn block(edit cells: List<Cell>, point: Vector) {
+  (x, y) = (Int(point.x.round()), Int(point.y.round()))
+  if is_bare(cells, x, y) { cells[y * columns + x] = :blocked }
 }
 
 fn is_bare(cells: [Cell], x: Int, y: Int) -> Bool {

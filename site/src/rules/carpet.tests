@@ -15,8 +15,8 @@ fn boxed(gap: Int) -> Carpet {
   Carpet(ten_footer(sides))
 }
 
-test "the carpet fills a box, as far as a ball's center can go" {
-  expected = List.filled_by(27, i => Strip { y: 62 + i, left: 42, right: 198 })
+test "the carpet fills a box, up to its rails" {
+  expected = List.filled_by(29, i => Strip { y: 61 + i, left: 41, right: 199 })
   expect boxed(0).strips.sorted_by(strip => strip.y) == expected
 }
 
@@ -41,6 +41,11 @@ test "it leaks through a four-inch gap that putts get out by, though it's not on
   green = try Green.of(layout)
   expect not aim_count.all_below(aim => Route(green, aim).ending is not :leaves_plot)
   expect not Carpet(layout).is_enclosed()
+}
+
+test "a tee that's on a rail isn't taken for a gap" {
+  closed = gated(Spot.at_inches(40, 75), Spot.at_inches(40, 75))
+  expect Carpet(Layout { ..closed, tee: Spot { x: 400, y: each(234..=246) } }).is_enclosed()
 }
 
 // A ball needs 3.18 inches between two center lines, which is 12.72 quarters.

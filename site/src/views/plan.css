@@ -2,8 +2,8 @@
 .dragging { cursor: grabbing; }
 .frame { overflow: hidden; border: 1px solid var(--border); border-radius: 14px; }
 
-/* The strips are where a ball's center can go, so a wide pen takes them to the rails. */
-.carpet { fill: none; stroke: var(--carpet); stroke-width: 4.4; stroke-linecap: round; }
+/* The strips stop about an inch short of a rail's center line, so a wide pen takes them under it. */
+.carpet { fill: none; stroke: var(--carpet); stroke-width: 2.8; stroke-linecap: round; }
 
 /* On a phone, the plan stays in sight of the controls, and has room under it for the zoom buttons. */
 @media (max-width: 36rem) {
