@@ -23,3 +23,10 @@ test "the tee needs 1.59 inches from a rail's center line, and the cup needs 3.7
 
 expect Layout { ..open, tee: open.cup }.obstruction() == :tee_in_cup
 expect rail_letter(0) == "A" and rail_letter(max_rails - 1) == "Z"
+
+test "a ball that just touches a rail is judged alike, whichever end the rail was drawn from" {
+  // On a slope of 7 in 24, this tee is exactly 1.59 inches from the center line.
+  slope = Rail { start: Spot { x: 100, y: 100 }, end: Spot { x: 196, y: 128 } }
+  layout = Layout { ..open, rails: [slope], tee: Spot { x: 115, y: 111 } }
+  expect layout.obstruction() == Layout { ..layout, rails: [slope.reversed()] }.obstruction()
+}
