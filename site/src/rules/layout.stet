@@ -46,6 +46,19 @@ fn Layout.has_rail_within(self, distance: F64, point: Vector) -> Bool {
   @rails.any(rail => Arc(rail).distance_to(point) < distance)
 }
 
+// It doesn't matter in what order, or from which end, the rails were drawn.
+pub proof fn redrawing_changes_no_obstruction(a: Layout, b: Layout) {
+  require a.tee == b.tee and a.cup == b.cup and has_boards_of(a, b) and has_boards_of(b, a)
+
+  claim if a.obstruction() returns first and b.obstruction() returns second { first == second }
+}
+
+spec fn has_boards_of(a: Layout, b: Layout) -> Bool {
+  every rail in b.rails {
+    any other in a.rails { other == rail or other == rail.reversed() }
+  }
+}
+
 // Flattens each unbuildable rail just enough.
 pub fn Layout.eased(self) -> Layout {
   claim every rail in result.rails { not rail.is_too_tight(result.materials.bend_limit) }
