@@ -72,10 +72,10 @@ across always drops.
 **The same layout always gives the same count.**
 
 - *Proved:* The count depends on nothing but the layout, and is the number of the fan's putts that
-  drop.
-- *Only tested:* That the order and the direction in which the rails were drawn don't matter, that a
-  saved or shared hole reads back the same, and that native code and JavaScript agree on a few holes.
-  So are the angle of each aim, and which holes are refused as not playable.
+  drop. The order and the direction in which the rails were drawn don't change whether it's playable.
+- *Only tested:* That they don't change the count either, that a saved or shared hole reads back the
+  same, and that native code and JavaScript agree on a few holes. So are the angle of each aim, and
+  which holes are refused as not playable.
 
 **A rail that's bent too tightly is marked as unbuildable.**
 

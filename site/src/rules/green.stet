@@ -5,7 +5,7 @@ import ./bounce { Contact, Cushion, Ray }
 import ./fence { Fence, Segment, stays_clear }
 import ./layout { Layout }
 import ./plot { Spot }
-import ./rail { Rail }
+import ./rail { Rail, left_to_right }
 import ./speed { Drag }
 import ./vector { Vector }
 
@@ -63,12 +63,6 @@ pub fn Green.of(layout: Layout) -> Green? {
     cushion: Cushion(layout.materials),
     drag: speed.carpet_drag(layout.materials),
   }
-}
-
-pub fn left_to_right(rail: Rail) -> Rail {
-  claim result == rail or result == rail.reversed()
-
-  if (rail.start.x, rail.start.y) < (rail.end.x, rail.end.y) { rail } else { rail.reversed() }
 }
 
 fn position(rail: Rail) -> (Int, Int, Int, Int, Int) {

@@ -2,7 +2,7 @@ import json { Json }
 import ./arc { Arc }
 import ./materials { Materials, ball_radius, contact_distance, cup_radius }
 import ./plot { Spot }
-import ./rail { Rail, keeps_what_it_can }
+import ./rail { Rail, keeps_what_it_can, left_to_right }
 import ./vector { Vector }
 
 // Each rail is marked with a letter, on the plan and on the lumber.
@@ -43,7 +43,7 @@ pub fn Layout.obstruction(self) -> Obstruction? {
 }
 
 fn Layout.has_rail_within(self, distance: F64, point: Vector) -> Bool {
-  @rails.any(rail => Arc(rail).distance_to(point) < distance)
+  @rails.any(rail => Arc(left_to_right(rail)).distance_to(point) < distance)
 }
 
 // It doesn't matter in what order, or from which end, the rails were drawn.

@@ -42,6 +42,13 @@ pub fn Rail.squared_span(self) -> Int { @start.squared_distance(@end) }
 // The same board, described from its other end.
 pub fn Rail.reversed(self) -> Rail { Rail { start: @end, end: @start, bow: -@bow } }
 
+// Sums on a rail round differently from its two ends, so anything that decides a count uses this.
+pub fn left_to_right(rail: Rail) -> Rail {
+  claim result == rail or result == rail.reversed()
+
+  if (rail.start.x, rail.start.y) < (rail.end.x, rail.end.y) { rail } else { rail.reversed() }
+}
+
 // Whether the rail lies on a circle whose radius is `top / bottom` quarter inches. By Pythagoras,
 // radius² = (span / 2)² + (radius - bow)², which is multiplied out here to keep it whole.
 spec fn has_radius(rail: Rail, top: Int, bottom: Int) -> Bool {
