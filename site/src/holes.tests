@@ -71,6 +71,37 @@ test "two tabs that work at once keep each other's changes" {
   expect first.is_disabled("Undo")
 }
 
+test "a new name goes to no other hole, whichever one another tab deletes meanwhile" {
+  (deleted, left) = each(
+    ("1 Rainbow", "1 Lucky, 2 Keyhole"),
+    ("2 Horseshoe", "1 Rainbow, 2 Keyhole"),
+    ("3 Keyhole", "1 Rainbow, 2 Lucky"),
+  )
+
+  (first, second) = (open_tab("/"), open_tab("/"))
+  first.click("2 Horseshoe")
+  from_menu(first, "This hole", "Rename…")
+  first.type("Name", "Lucky")
+  second.click(deleted)
+  from_menu(second, "This hole", "Delete this hole")
+  wait(1s)
+  if first.is_visible("Rename") { first.click("Rename") }
+  expect holes(first).join(", ") == left
+}
+
+test "a deleted hole's putt and selection aren't passed on to the one that takes its number" {
+  tab = open_tab("/")
+  from_menu(tab, "New hole", "A copy of this hole")
+  from_menu(tab, "New hole", "Plain lane")
+  tab.click("4 Rainbow")
+  tab.focus("Rail A bend")
+  tab.type("Strength", "0")
+  expect tab.is_visible("Back to the best") and tab.is_visible("Split")
+  from_menu(tab, "This hole", "Delete this hole")
+  wait(1s)
+  expect not tab.is_visible("Back to the best") and not tab.is_visible("Split")
+}
+
 test "work goes on when the browser's storage is full" {
   tab = open_tab("/")
   tab.set_storage_full(true)
