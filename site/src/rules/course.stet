@@ -44,3 +44,20 @@ pub fn Course.without_open_hole(self) -> Course? {
   if @holes.size == 1 { return none }
   Course { holes: @holes[..@open] + @holes[@open + 1..], open: min(@open, @holes.size - 2) }
 }
+
+// Takes the holes that another tab has saved. A hole's number changes when one before it comes or
+// goes, so the open one is looked for.
+pub fn Course.with_holes_of(self, saved: Course) -> Course {
+  claim result.holes == saved.holes
+
+  // The open hole stays open, whether it was what they edited, or they left it alone.
+  spec are_others_alike = saved.holes.size == @holes.size
+    and every i, hole in @holes { i == @open or saved.holes[i] == hole }
+  claim if are_others_alike {
+    result.open == @open
+  } else if saved.holes.has(@open_hole()) {
+    result.open_hole() == @open_hole()
+  }
+
+  Course { ..saved, open: min(@open, saved.holes.size - 1) }
+}

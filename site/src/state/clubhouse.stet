@@ -36,8 +36,7 @@ pub fn step_forward() {
 // Each tab keeps its own hole open. The history has to go, or Undo would erase the other tab's
 // work.
 fn adopt_saved() {
-  holes = @saved.value.holes
-  if holes == @course.holes { return }
-  @course = Course { holes, open: min(@course.open, holes.size - 1) }
+  if @saved.value.holes == @course.holes { return }
+  @course = @course.with_holes_of(@saved.value)
   @history.clear()
 }
