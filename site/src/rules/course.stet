@@ -59,5 +59,8 @@ pub fn Course.with_holes_of(self, saved: Course) -> Course {
     result.open_hole() == @open_hole()
   }
 
-  Course { ..saved, open: min(@open, saved.holes.size - 1) }
+  by_number = Course { ..saved, open: min(@open, saved.holes.size - 1) }
+  hole = by_number.open_hole()
+  if hole == @open_hole() or @with_open_hole(hole) == by_number { return by_number }
+  Course { ..saved, open: saved.holes.find(@open_hole()) else by_number.open }
 }

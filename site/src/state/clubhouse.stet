@@ -10,6 +10,10 @@ pub var course = @saved.value
 var history = undo.History<Course>.new()
 
 pub live hole = @course.open_hole()
+
+// This changes whenever another hole is opened, even one that has taken a deleted hole's number.
+pub live hole_place = (@course.open, @course.holes.size)
+
 pub live can_undo = @history.can_undo()
 pub live can_redo = @history.can_redo()
 

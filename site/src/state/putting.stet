@@ -59,7 +59,7 @@ action play(count: Size) {
 }
 
 task forget_putt {
-  restart on clubhouse.course.open
+  restart on clubhouse.hole_place
 
   pick(none)
 }

@@ -11,7 +11,7 @@ import ./clubhouse
 // draft.
 data Drag { handle: Handle, pointer: Int, origin: Vector, from: Layout, draft: Layout? = none }
 
-data Choice { handle: Handle, hole: Size, knobs: List<Handle> }
+data Choice { handle: Handle, hole: (Size, Int), knobs: List<Handle> }
 
 // A press that moves fewer pixels than this is only a click.
 const least_drag = 3.0
@@ -35,7 +35,7 @@ pub live selected: Handle? = if @choice is some(made) and made == choice_of(made
 }
 
 fn choice_of(handle: Handle) -> Choice {
-  Choice { handle, hole: clubhouse.course.open, knobs: knobs(@layout) }
+  Choice { handle, hole: clubhouse.hole_place, knobs: knobs(@layout) }
 }
 
 pub fn set_layout(next: Layout) {

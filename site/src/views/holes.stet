@@ -12,6 +12,13 @@ pub view Holes() {
   var is_renaming = false
   live holes = clubhouse.course.holes
 
+  // Another tab may delete the hole that's being renamed, and then the name would go to the next.
+  task stop_renaming {
+    restart on clubhouse.hole
+
+    @is_renaming = false
+  }
+
   <nav>
     <Tabs
       id="holes"
