@@ -55,6 +55,13 @@ test "deleted holes come back with Undo, and the last one stays" {
   expect holes(tab) == ["1 Rainbow", "2 Horseshoe", "3 Keyhole"]
 }
 
+test "Undo shows the hole that it changes, after a Redo from another hole" {
+  tab = open_tab("/")
+  tab.press_in("Tee", "right")
+  for button in ["Undo", "2 Horseshoe", "Redo", "Undo"] { tab.click(button) }
+  expect is_at(tab, "Tee", 52.0, 90.0)
+}
+
 test "two tabs that work at once keep each other's changes" {
   set_time_limit(120s)
   (first, second) = (open_tab("/"), open_tab("/"))
