@@ -1,8 +1,9 @@
 import codec
 import json
+import random
 import test_tabs { BrowserTab, css, open_tab, role, wait }
 import ./page_helpers { hold, is_at, score }
-import ./rules/course { Hole }
+import ./rules/course { Course, Hole }
 import ./rules/helpers { Clutter }
 import ./rules/materials { Materials }
 import ./rules/survey { Survey }
@@ -60,6 +61,27 @@ test "Undo shows the hole that it changes, after a Redo from another hole" {
   tab.press_in("Tee", "right")
   for button in ["Undo", "2 Horseshoe", "Redo", "Undo"] { tab.click(button) }
   expect is_at(tab, "Tee", 52.0, 90.0)
+}
+
+fn saved_course(tab: BrowserTab) -> Course? { json.try_decode(try tab.stored(:local, "course")) }
+
+test "no hole changes out of sight, in a long session of edits, visits, Undo and Redo" {
+  set_time_limit(120s)
+  tab = open_tab("/")
+  tab.press_in("Tee", "right")
+  var dice = random.new(1)
+  for _ in 0..80 {
+    before = try saved_course(tab)
+    match dice.below(7) {
+      0 => tab.press_in("Tee", "up")
+      1 | 2 => tab.click(holes(tab)[dice.below(3)])
+      3 | 4 => tab.press("ctrl+z")
+      else => tab.press("ctrl+shift+z")
+    }
+
+    after = try saved_course(tab)
+    for i, hole in after.holes { expect i == after.open or hole == before.holes[i] }
+  }
 }
 
 test "two tabs that work at once keep each other's changes" {
