@@ -64,3 +64,15 @@ pub fn Course.with_holes_of(self, saved: Course) -> Course {
   if hole == @open_hole() or @with_open_hole(hole) == by_number { return by_number }
   Course { ..saved, open: saved.holes.find(@open_hole()) else by_number.open }
 }
+
+// Opens the hole that has been changed or brought back since `before`, if one has.
+pub fn Course.opened_at_change(self, before: Course) -> Course {
+  claim result.holes == @holes
+
+  if @holes.size < before.holes.size { return self }
+  for i, hole in @holes {
+    if before.holes.get(i) != hole { return Course { ..self, open: i } }
+  }
+
+  self
+}

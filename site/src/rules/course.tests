@@ -19,3 +19,8 @@ test "any hole is read back with just the layout that it had, and so with the sa
   hole = Hole { name: "Tangle", layout: tangle.layout() }
   expect json.try_decode<Hole>(json.encode(hole)) == hole
 }
+
+test "a hole that's brought back is opened" {
+  whole = Course { ..Course.sample(), open: each(0..3) }
+  expect Course.sample().opened_at_change(try whole.without_open_hole()) == whole
+}

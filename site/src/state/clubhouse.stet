@@ -30,11 +30,18 @@ pub fn open(index: Size) {
 }
 
 pub fn step_back() {
-  if @history.undo(edit @course) { @saved.set(@course) }
+  var earlier = copy @course
+  if @history.undo(edit earlier) { step_to(earlier) }
 }
 
 pub fn step_forward() {
-  if @history.redo(edit @course) { @saved.set(@course) }
+  var later = copy @course
+  if @history.redo(edit later) { step_to(later) }
+}
+
+fn step_to(next: Course) {
+  @course = next.opened_at_change(@course)
+  @saved.set(@course)
 }
 
 // Each tab keeps its own hole open. The history has to go, or Undo would erase the other tab's
