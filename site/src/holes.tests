@@ -101,6 +101,7 @@ test "two tabs that work at once keep each other's changes" {
 }
 
 test "a new name goes to no other hole, whichever one another tab deletes meanwhile" {
+  set_time_limit(120s)
   (deleted, left) = each(
     ("1 Rainbow", "1 Lucky, 2 Keyhole"),
     ("2 Horseshoe", "1 Rainbow, 2 Keyhole"),

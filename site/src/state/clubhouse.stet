@@ -1,6 +1,7 @@
 // The course, which is kept in the browser, and its history.
 import storage
 import extra/undo
+import widgets/toasts
 import ../rules/course { Course }
 
 live saved = storage.slot("course", Course.sample(), on.outside_change: adopt_saved())
@@ -47,7 +48,15 @@ fn step_to(next: Course) {
 // Each tab keeps its own hole open. The history has to go, or Undo would erase the other tab's
 // work.
 fn adopt_saved() {
-  if @saved.value.holes == @course.holes { return }
-  @course = @course.with_holes_of(@saved.value)
+  // If the storage has been cleared, this tab has the only copy.
+  theirs = @saved.found else return @saved.set(@course)
+  if theirs.holes == @course.holes { return }
+  @course = @course.with_holes_of(theirs)
   @history.clear()
+}
+
+task warn_if_unreadable {
+  if @saved.is_unreadable {
+    toasts.show("Your saved course couldn't be read, so these are the sample holes.", kind: :error)
+  }
 }
