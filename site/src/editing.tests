@@ -56,3 +56,10 @@ test "a bow that would leave the plot is refused, and Backspace in its field rem
   tab.press_in("Bow", "backspace")
   expect is_at(tab, "Rail A bend", 144.0, 14.0)
 }
+
+test "a rail can be split with only a keyboard" {
+  tab = open_tab("/")
+  tab.focus("Rail B bend")
+  for key in ["enter", "tab", "enter"] { tab.press(key) }
+  expect tab.texts(css("#plan .rail text")) == ["A", "B", "C", "D", "E"]
+}
