@@ -1,5 +1,7 @@
 import test_tabs { css, open_tab }
 import ./page_helpers { enter, is_at, make_ten_footer, score }
+import ./rules/handles { knobs }
+import ./rules/patterns { Pattern }
 
 with test_tabs
 
@@ -62,4 +64,19 @@ test "a rail can be split with only a keyboard" {
   tab.focus("Rail B bend")
   for key in ["enter", "tab", "enter"] { tab.press(key) }
   expect tab.texts(css("#plan .rail text")) == ["A", "B", "C", "D", "E"]
+}
+
+test "Tab gets to every knob, and Enter or Space goes from each to its own figures" {
+  key = each("enter", "space")
+  tab = open_tab("/")
+  tab.focus("Stake 1")
+  for handle in knobs(Pattern.rainbow.layout()) {
+    knob = tab.name_of(css(":focus"))
+    tab.press(key)
+    expect tab.count(css("#inspector input:focus")) == 1
+    expect tab.texts(css("#inspector h2")) == [handle.title()]
+    tab.press_in(css(".knob[aria-label='{knob}']"), "tab")
+  }
+
+  expect tab.is_disabled("Undo")
 }
