@@ -24,8 +24,9 @@ only been tried in Chromium.
 - **Print the build sheet.** It has the stakes, the cut lengths and each curve's offsets.
 - **Keep a course** of up to 18 holes, which is saved in the browser. A link sends a copy of one.
 
-The arrow keys move the knob that has the focus by an inch, or a quarter with Shift. Delete removes
-a rail, Escape cancels a drag, and Ctrl+Z and Ctrl+Shift+Z undo and redo.
+The arrow keys move the knob that has the focus by an inch, or a quarter with Shift. Enter goes from
+a knob to its figures. Delete removes a rail, Escape cancels a drag, and Ctrl+Z and Ctrl+Shift+Z undo
+and redo.
 
 ## Open questions
 

@@ -22,6 +22,7 @@ pub view Inspector() {
         :bend(index) | :board(index) => <RailFields key={index} index={index}/>
         :tee | :cup | :stake(_) => <PlaceFields key={handle.title()} handle={handle}/>
       }
+      <small class="way-in muted"><kbd>"Enter"</kbd> " to edit"</small>
     } else {
       <p class="muted">
         "Drag "

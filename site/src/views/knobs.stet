@@ -33,7 +33,7 @@ view Knob(handle: Handle, position: Vector) {
     tabindex="0"
     aria-label={if handle is :bend(_) { "{handle.title()} bend" } else { handle.title() }}
     on.focus={workshop.select(handle)}
-    on.keydown={workshop.select(handle)}
+    on.keydown={press_key(handle, event)}
     on.pointerdown={grab(handle, event)}
   >
     <circle class="halo" r="5.5"/>
@@ -43,6 +43,15 @@ view Knob(handle: Handle, position: Vector) {
       else => {}
     }
   </g>
+}
+
+// Tab selects each knob that it passes, so it can't be the way from one to its figures.
+fn press_key(handle: Handle, event: KeyEvent) {
+  workshop.select(handle)
+  if event.key is "Enter" | " " {
+    event.prevent_default()
+    Window.focus_match("#inspector input", 0)
+  }
 }
 
 fn id_of(handle: Handle) -> HtmlName {
