@@ -1,5 +1,5 @@
 import test_tabs { css, open_tab }
-import ./page_helpers { enter, is_at, make_ten_footer, score }
+import ./page_helpers { enter, hold, is_at, make_ten_footer, score }
 import ./rules/handles { knobs }
 import ./rules/patterns { Pattern }
 
@@ -79,4 +79,13 @@ test "Tab gets to every knob, and Enter or Space goes from each to its own figur
   }
 
   expect tab.is_disabled("Undo")
+}
+
+test "a typed figure is kept when a finger taps the plan" {
+  tab = open_tab("/")
+  tab.focus("Tee")
+  tab.type("From left", "60")
+  tab.finger_down(css("#plan"), 144.0, 130.0)
+  tab.finger_up()
+  expect is_at(tab, "Tee", 60.0, 90.0) and tab.count(css("#inspector h2")) == 0
 }
