@@ -1,5 +1,5 @@
 import test_tabs { css, open_tab }
-import ./page_helpers { enter, hold, is_at, make_ten_footer, score }
+import ./page_helpers { drag, enter, is_at, make_ten_footer, score }
 import ./rules/handles { knobs }
 import ./rules/patterns { Pattern }
 
@@ -88,4 +88,27 @@ test "a typed figure is kept when a finger taps the plan" {
   tab.finger_down(css("#plan"), 144.0, 130.0)
   tab.finger_up()
   expect is_at(tab, "Tee", 60.0, 90.0) and tab.count(css("#inspector h2")) == 0
+}
+
+test "any typed figure is kept when a finger or a mouse goes on to drag, and so is the drag" {
+  set_time_limit(120s)
+  (knob, field, x, y) = each(
+    ("Tee", "From left", 50.0, 90.0),
+    ("Stake 2", "From top", 266.0, 50.0),
+    ("Rail A bend", "Bow", 144.0, 24.0),
+  )
+
+  tab = open_tab("/")
+  tab.focus(knob)
+  tab.type(field, "50")
+  if each(true, false) {
+    tab.finger_down(css("#plan"), 236.0, 88.0)
+    tab.finger_move(css("#plan"), 200.0, 60.0)
+    tab.finger_up()
+  } else {
+    drag(tab, (236.0, 88.0), (200.0, 60.0))
+  }
+
+  expect is_at(tab, knob, x, y) and is_at(tab, "Cup", 200.0, 60.0)
+  expect tab.texts(css("#inspector h2")) == ["Cup"]
 }
