@@ -81,3 +81,10 @@ test "a rail that's dragged by its board slides, with both of its stakes" {
   expect is_at(tab, "Stake 3", 223.0, 121.0) and is_at(tab, "Stake 4", 75.0, 121.0)
   expect tab.value("Bow") == "-37"
 }
+
+test "a tap on a rail's board selects it" {
+  tab = open_tab("/")
+  tab.finger_down(css("#plan"), 110.0, 80.5)
+  tab.finger_up()
+  expect tab.texts(css("#inspector h2")) == ["Rail C"] and tab.is_disabled("Undo")
+}

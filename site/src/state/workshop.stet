@@ -38,13 +38,28 @@ fn choice_of(handle: Handle) -> Choice {
   Choice { handle, hole: clubhouse.hole_place, knobs: knobs(@layout) }
 }
 
+// A change ends a drag, unless that hasn't moved yet and its handle still means the same. That's so
+// a finger can end a typed entry, and go on to drag.
 pub fn set_layout(next: Layout) {
-  @drag = none
+  if @drag is some(drag) and drag.draft is none and knobs(drag.from) == knobs(next) {
+    @drag = Drag { ..drag, from: next }
+  } else {
+    @drag = none
+  }
+
   clubhouse.set_course(clubhouse.course.with_open_hole(Hole { ..clubhouse.hole, layout: next }))
 }
 
 pub fn select(handle: Handle?) {
   if not @is_dragging { @choice = handle.map(it => choice_of(it)) }
+}
+
+pub fn select_held() {
+  @choice = if @is_dragging and @drag is some(drag) {
+    Choice { ..choice_of(drag.handle), knobs: knobs(drag.from) }
+  } else {
+    none
+  }
 }
 
 // Returns false if there's no room for the move.
@@ -62,7 +77,6 @@ pub fn nudge(handle: Handle, offset: Vector) -> Bool {
 
 pub fn grab(handle: Handle, pointer: Int, origin: Vector) {
   if @is_dragging { return }
-  select(handle)
   @drag = Drag { handle, pointer, origin, from: @settled }
 }
 
@@ -75,7 +89,9 @@ pub fn drag_to(pointer: Int, place: Vector, inches_per_pixel: F64) {
 }
 
 pub fn release(pointer: Int) {
-  if @drag?.pointer == pointer { set_layout(copy @layout) }
+  if @drag?.pointer != pointer { return }
+  set_layout(copy @layout)
+  @drag = none
 }
 
 pub fn cancel_drag() { @drag = none }

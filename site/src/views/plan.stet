@@ -36,7 +36,21 @@ pub view Plan() {
 
 // A press that no knob took is left to pan the picture.
 fn press(event: PointerEvent) {
-  if workshop.is_dragging { event.stop_propagation() } else { workshop.select(none) }
+  if workshop.is_dragging { event.stop_propagation() }
+  select_pressed(event.touch or event.pen)
+}
+
+// Only a mouse's press ends an entry by itself. A new selection would remove the field, and lose what
+// was typed, so the focus has to leave it first.
+action select_pressed(is_touch: Bool) {
+  restart if running
+
+  if is_touch {
+    Window.focus("plan")
+    await next_draw()
+  }
+
+  workshop.select_held()
 }
 
 fn follow(event: PointerEvent) {
