@@ -99,6 +99,12 @@ across always drops.
   curve, and expect it to be within a sixteenth of an inch of the rail that the ball was played
   against. They hold each cut length to the same.
 
+**Work on one hole leaves the others alone.**
+
+- *Proved:* Changing, adding or deleting a hole keeps every other, in order. When a course takes
+  another tab's holes, its open hole stays open, if it's unchanged or is the only one that changed.
+- *Only tested:* That Undo and Redo open the hole that they change.
+
 Everything that the page itself draws, prints and saves is only tested, including the marks on the
 plan.
 

@@ -35,12 +35,24 @@ pub fn Course.with_open_hole(self, hole: Hole) -> Course {
 
 // The new hole goes last, and is opened.
 pub fn Course.with_added(self, hole: Hole) -> Course? {
+  claim (result is none) == (@holes.size == 18)
+  claim if result is some(course) {
+    course.holes == @holes + [hole] and course.open == @holes.size
+  }
+
   if @is_full() { return none }
   Course { holes: @holes + [hole], open: @holes.size }
 }
 
 // Returns none if it's the only one.
 pub fn Course.without_open_hole(self) -> Course? {
+  claim (result is none) == (@holes.size == 1)
+  claim if result is some(course) {
+    course.holes.size == @holes.size - 1 and every i, hole in course.holes {
+      hole == @holes[if i < @open { i } else { i + 1 }]
+    }
+  }
+
   if @holes.size == 1 { return none }
   Course { holes: @holes[..@open] + @holes[@open + 1..], open: min(@open, @holes.size - 2) }
 }

@@ -40,8 +40,8 @@ fn press(event: PointerEvent) {
   select_pressed(event.touch or event.pen)
 }
 
-// Only a mouse's press ends an entry by itself. A new selection would remove the field, and lose what
-// was typed, so the focus has to leave it first.
+// Only a mouse's press ends an entry by itself. A new selection would remove the field, and lose
+// what was typed, so the focus has to leave it first.
 action select_pressed(is_touch: Bool) {
   restart if running
 
