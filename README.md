@@ -36,6 +36,16 @@ and redo.
   are our own choice.
 - **How close is it to a real hole?** Nobody has compared them. The carpet is level, and the ball
   doesn't spin, hop or lip out. The materials' starting figures are guesses, so measure your own.
+- **Should "Ease to fit" refuse to move a rail onto or past the tee or the cup?** It goes ahead, and
+  Undo takes it back. Onto either, the hole is "Not playable", as Dogleg is in composite decking. A
+  cup that's left outside the rails only shows as "No ace", with no warning of its own.
+- **Should a joint come apart?** Only Undo or removing a rail parts one. A stake that the arrow keys
+  take exactly over another joins it, and carries it along.
+- **Should a sharp joint in a curve be marked?** Where rails meet or cross, that's taken as two
+  boards and not a bend, so it never is.
+- **Does a course need a file of its own?** It's only in one browser, and a link saves one hole. A
+  deleted hole is gone after a reload. After a warning that a save has failed, that tab stops taking
+  other tabs' changes.
 
 ## The rules that it keeps
 
@@ -114,10 +124,11 @@ plan.
   to a half, with its ends at least three inches apart.
 - Lengths, radii and offsets are to the middle of a board that's 1½ inches thick. They're rounded to
   the nearest eighth of an inch, except that a radius is rounded down.
-- Where rails meet or cross, that's a joint and not a bend, so it's never marked.
 - A hole with an unbuildable rail is still rated. One isn't if the ball doesn't fit on the tee, or
   between the cup and a rail, or if the tee is in the cup.
-- "Ease to fit" doesn't look at the tee or the cup, so it can move a rail onto or past either.
+- Splitting a rail rounds its halves to quarter inches, which can change the count, and can leave
+  one a hair off the plot.
+- Hits in a row on one rail are called one bank, however sharp they are.
 - A gap in the rails is warned of if a ball fits through it, and could get to the edge of the plot.
 - A ball that goes six inches off the plot is a miss. So is one that's still rolling after 1,000
   bounces, which is about ten laps of a circle.
