@@ -2,7 +2,7 @@ import codec
 import json
 import random
 import test_tabs { BrowserTab, css, open_tab, role, wait }
-import ./page_helpers { hold, is_at, score }
+import ./page_helpers { from_menu, hold, is_at, score }
 import ./rules/course { Course, Hole }
 import ./rules/helpers { Clutter }
 import ./rules/materials { Materials }
@@ -11,11 +11,6 @@ import ./rules/survey { Survey }
 with test_tabs
 
 fn holes(tab: BrowserTab) -> List<Text> { tab.texts(role(:tab)) }
-
-fn from_menu(tab: BrowserTab, menu: Str, item: Str) {
-  tab.click(menu)
-  tab.click(role(:menuitem, item))
-}
 
 test "each hole keeps its own changes through a reload" {
   tab = open_tab("/")

@@ -1,4 +1,4 @@
-import test_tabs { BrowserTab, css, wait }
+import test_tabs { BrowserTab, css, role, wait }
 
 // The rating, the widest run, the count, the best aim and the best strength.
 pub fn score(tab: BrowserTab) -> List<Text> {
@@ -25,6 +25,11 @@ pub fn is_at(tab: BrowserTab, knob: Str, x: F64, y: F64) -> Bool {
 pub fn enter(tab: BrowserTab, field: Str, text: Str) {
   tab.type(field, text)
   tab.press("enter")
+}
+
+pub fn from_menu(tab: BrowserTab, menu: Str, item: Str) {
+  tab.click(menu)
+  tab.click(role(:menuitem, item))
 }
 
 // Turns the first hole into the open putt whose figures survey.tests works out by hand.
