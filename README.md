@@ -37,8 +37,7 @@ and redo.
 - **How close is it to a real hole?** Nobody has compared them. The carpet is level, and the ball
   doesn't spin, hop or lip out. The materials' starting figures are guesses, so measure your own.
 - **Should "Ease to fit" refuse to move a rail onto or past the tee or the cup?** It goes ahead, and
-  Undo takes it back. Onto either, the hole is "Not playable", as Dogleg is in composite decking. A
-  cup that's left outside the rails only shows as "No ace", with no warning of its own.
+  Undo takes it back. Onto either, the hole is "Not playable", as Dogleg is in composite decking.
 - **Should a joint come apart?** Only Undo or removing a rail parts one. A stake that the arrow keys
   take exactly over another joins it, and carries it along.
 - **Should a sharp joint in a curve be marked?** Where rails meet or cross, that's taken as two
@@ -100,6 +99,14 @@ across always drops.
   as wide. The scorecard's best aim and strength are a putt that drops. A hole is "No ace" just when
   nothing drops, and a wider run is never rated harder.
 - *Only tested:* Where each rating begins, and that the best aim is the middle of the run.
+
+**A cup that's shut off is warned of,** on the page and on paper. That's when no ball could get to it
+from the tee, in any number of strokes. A ball needs 3.18 inches between the middles of two boards,
+and an opening that's narrower by more than a millionth of an inch counts as closed. A ball is in
+play until it's six inches off the plot, so it can go round a rail that ends at the plot's edge.
+
+- *Proved:* A hole that's "Not playable" is never said to be shut off.
+- *Only tested:* Which other holes are, and that no putt drops on one of them.
 
 **The build sheet gives the hole that was played.**
 

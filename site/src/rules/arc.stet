@@ -1,5 +1,6 @@
 // The shape of a rail's center line, in inches. The drawing, the ball and the build sheet all take
 // it from here, so they can't disagree about where a rail is.
+import math { pi, tau }
 import ./plot { depth_inches, width_inches }
 import ./rail { Rail }
 import ./vector { Vector, inches }
@@ -17,18 +18,22 @@ pub type Arc {
   pub readonly circle: Circle?,  // A straight rail has none.
 }
 
+pub fn Arc.straight(start: Vector, end: Vector) -> Arc {
+  span = (end - start).length()
+  Arc { start, end, span, bow: 0.0, forward: (end - start) / span, circle: none }
+}
+
 pub fn Arc.new(rail: Rail) -> Arc {
   (start, end, bow) = (Vector.at(rail.start), Vector.at(rail.end), inches(rail.bow))
-  span = (end - start).length()
-  forward = (end - start) / span
-  straight = Arc { start, end, span, bow, forward, circle: none }
+  straight = Arc.straight(start, end)
   if rail.bow == 0 { return straight }
 
+  (span, forward) = (straight.span, straight.forward)
   radius = inches(rail.squared_span() + 4 * rail.bow * rail.bow) / F64(8 * rail.bow.abs())
   outward = forward.left() * bow.sign()
   center = (start + end) / 2.0 - outward * (radius - bow.abs())
   half_angle = (span / 2.0).atan2(radius - bow.abs())
-  Arc { ..straight, circle: Circle { center, radius, outward, half_angle } }
+  Arc { ..straight, bow, circle: Circle { center, radius, outward, half_angle } }
 }
 
 pub fn Arc.length(self) -> F64 {
@@ -74,6 +79,16 @@ pub fn Arc.nearest_to(self, point: Vector) -> Vector {
 
   circle = @circle else return @start + @forward * (point - @start).dot(@forward)
   circle.center + (point - circle.center).unit() * circle.radius
+}
+
+// How far `eye` turns to the right, in radians, to follow the rail from its start to a point on it.
+pub fn Arc.sweep_to(self, point: Vector, eye: Vector) -> F64 {
+  angle = (@start - eye).angle_to(point - eye)
+  circle = @circle else return angle
+
+  // From inside the circle it only turns the way that the rail does, by up to ¾ of a turn.
+  is_inside = (eye - circle.center).length() < circle.radius
+  if is_inside and angle * @bow.sign() < -pi / 4.0 { angle + tau * @bow.sign() } else { angle }
 }
 
 // A rail's ends are always on the plot, so only the four extremes of its circle can be off it.

@@ -24,6 +24,19 @@ test "a ring shuts the cup off if it goes round the tee or the cup, but not both
   expect not is_shut_off(ten_footer(circle(120, 20)))
 }
 
+test "three rails that cross far from their ends shut it off, and no two of them do" {
+  bows = [each(0, 3), each(0, -3), each(0, 2)]
+  rails = [
+    board(140, 90, 220, 90, bows[0]),
+    board(150, 105, 190, 25, bows[1]),
+    board(170, 25, 210, 105, bows[2]),
+  ]
+  expect is_shut_off(ten_footer(rails))
+  for i in 0..3 {
+    expect not is_shut_off(ten_footer(rails[..i] + rails[i + 1..]))
+  }
+}
+
 test "a hole that's not playable isn't said to be shut off" {
   ringed = ten_footer(circle(180, 20))
   expect not is_shut_off(Layout { ..ringed, tee: Spot.at_inches(159, 72) })

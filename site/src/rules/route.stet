@@ -13,7 +13,7 @@ import ./vector { Vector }
 const max_legs = 1000
 
 // A ball is out once it's this many inches off the plot.
-const out_of_bounds = 6.0
+pub const out_of_bounds = 6.0
 
 // What happens to the hardest putt at the end of the last leg. `stopped_by_fence` has the leg that
 // was refused.

@@ -35,6 +35,9 @@ pub fn Vector.unit(self) -> Vector { self / @length() }
 // A quarter turn to the left, as seen from above.
 pub fn Vector.left(self) -> Vector { Vector { x: @y, y: -@x } }
 
+// The smaller turn that takes this direction to the other, in radians to the right.
+pub fn Vector.angle_to(self, other: Vector) -> F64 { @dot(other.left()).atan2(@dot(other)) }
+
 pub fn Vector.turned_right(self, radians: F64) -> Vector {
   self * radians.cos() - @left() * radians.sin()
 }

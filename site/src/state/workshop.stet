@@ -3,6 +3,7 @@ import ../rules/carpet { Carpet }
 import ../rules/course { Hole }
 import ../rules/handles { Handle, knobs, stakes }
 import ../rules/layout { Layout }
+import ../rules/reach
 import ../rules/vector { Vector }
 import ./clubhouse
 
@@ -22,6 +23,7 @@ var choice: Choice? = none
 live settled = clubhouse.hole.layout
 pub live layout = if @is_dragging { @drag?.draft else @settled } else { @settled }
 pub live carpet = Carpet(@layout)
+pub live is_shut_off = reach.is_shut_off(@layout)
 
 // A drag is over if something else changes the layout under it, such as another tab.
 pub live is_dragging = @drag?.from == @settled

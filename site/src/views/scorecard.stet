@@ -37,7 +37,13 @@ view Score(found: Survey) {
       </span>
     }
   </div>
-  <p>{@rating.advice}</p>
+  <p>
+    if @rating is :no_ace and workshop.is_shut_off {
+      "Move the cup or the tee, or open a way between them."
+    } else {
+      {@rating.advice}
+    }
+  </p>
   <dl>
     <dt>"Putts that drop"</dt>
     <dd>"{found.drop_count.with_commas()} of {putt_count.with_commas()}"</dd>

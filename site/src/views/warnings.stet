@@ -15,6 +15,11 @@ pub view Warnings() {
       </button>
     </div>
   }
+  if workshop.is_shut_off {
+    <div class="notice" role="status">
+      <p><strong>"The cup is shut off."</strong> " No ball can get to it from the tee."</p>
+    </div>
+  }
   if not workshop.carpet.is_enclosed() {
     <div class="notice" role="status">
       <p>
