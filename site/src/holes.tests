@@ -2,8 +2,8 @@ import codec
 import json
 import random
 import test_tabs { BrowserTab, css, open_tab, role, wait }
-import ./page_helpers { from_menu, hold, is_at, score }
-import ./rules/course { Course, Hole }
+import ./page_helpers { from_menu, hold, is_at, saved_course, score }
+import ./rules/course { Hole }
 import ./rules/helpers { Clutter }
 import ./rules/materials { Materials }
 import ./rules/survey { Survey }
@@ -57,8 +57,6 @@ test "Undo shows the hole that it changes, after a Redo from another hole" {
   for button in ["Undo", "2 Horseshoe", "Redo", "Undo"] { tab.click(button) }
   expect is_at(tab, "Tee", 52.0, 90.0)
 }
-
-fn saved_course(tab: BrowserTab) -> Course? { json.try_decode(try tab.stored(:local, "course")) }
 
 test "no hole changes out of sight, in a long session of edits, visits, Undo and Redo" {
   set_time_limit(120s)
@@ -125,34 +123,6 @@ test "a deleted hole's putt and selection aren't passed on to the one that takes
   from_menu(tab, "This hole", "Delete this hole")
   wait(1s)
   expect not tab.is_visible("Back to the best") and not tab.is_visible("Split")
-}
-
-test "an open course outlasts another page of the site clearing the storage" {
-  tab = open_tab("/")
-  tab.press_in("Tee", "right")
-  tab.store(:local, "course", none)
-  wait(1s)
-  expect is_at(tab, "Tee", 53.0, 90.0) and tab.is_enabled("Undo")
-  tab.reload()
-  expect is_at(tab, "Tee", 53.0, 90.0)
-}
-
-test "a saved course that can't be read is left alone, and the page says so" {
-  notice = "Your saved course couldn't be read, so these are the sample holes."
-  tab = open_tab("/")
-  tab.press_in("Tee", "right")
-  tab.store(:local, "course", "from a later version")
-  wait(1s)
-  expect is_at(tab, "Tee", 53.0, 90.0) and not tab.is_visible(notice)
-  tab.reload()
-  expect tab.is_visible(notice) and tab.stored(:local, "course") == "from a later version"
-}
-
-test "work goes on when the browser's storage is full" {
-  tab = open_tab("/")
-  tab.set_storage_full(true)
-  tab.press_in("Tee", "right")
-  expect is_at(tab, "Tee", 53.0, 90.0)
 }
 
 test "a link gives a friend the same hole and score, once, beside their own" {

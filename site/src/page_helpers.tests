@@ -1,4 +1,6 @@
+import json
 import test_tabs { BrowserTab, css, role, wait }
+import ./rules/course { Course }
 
 // The rating, the widest run, the count, the best aim and the best strength.
 pub fn score(tab: BrowserTab) -> List<Text> {
@@ -31,6 +33,8 @@ pub fn from_menu(tab: BrowserTab, menu: Str, item: Str) {
   tab.click(menu)
   tab.click(role(:menuitem, item))
 }
+
+pub fn saved_course(tab: BrowserTab) -> Course? { json.try_decode(try tab.stored(:local, "course")) }
 
 // Turns the first hole into the open putt whose figures survey.tests works out by hand.
 pub fn make_ten_footer(tab: BrowserTab) {
