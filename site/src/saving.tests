@@ -1,7 +1,13 @@
-import test_tabs { open_tab, wait }
+import test_tabs { BrowserTab, open_tab, wait }
 import ./page_helpers { is_at }
 
 with test_tabs
+
+const dropped =
+  "Another tab changed the course, so the changes that couldn't be saved here were dropped."
+
+const unreadable = "Your saved course couldn't be read, so these are the sample holes."
+  + " Changing them will replace it."
 
 test "an open course outlasts another page of the site clearing the storage" {
   tab = open_tab("/")
@@ -14,14 +20,13 @@ test "an open course outlasts another page of the site clearing the storage" {
 }
 
 test "a saved course that can't be read is left alone, and the page says so" {
-  notice = "Your saved course couldn't be read, so these are the sample holes."
   tab = open_tab("/")
   tab.press_in("Tee", "right")
   tab.store(:local, "course", "from a later version")
   wait(1s)
-  expect is_at(tab, "Tee", 53.0, 90.0) and not tab.is_visible(notice)
+  expect is_at(tab, "Tee", 53.0, 90.0) and not tab.is_visible(unreadable)
   tab.reload()
-  expect tab.is_visible(notice) and tab.stored(:local, "course") == "from a later version"
+  expect tab.is_visible(unreadable) and tab.stored(:local, "course") == "from a later version"
 }
 
 test "work goes on when the browser's storage is full" {
@@ -29,4 +34,54 @@ test "work goes on when the browser's storage is full" {
   tab.set_storage_full(true)
   tab.press_in("Tee", "right")
   expect is_at(tab, "Tee", 53.0, 90.0)
+}
+
+test "opening holes leaves an unreadable save alone, and the first change replaces it" {
+  tab = open_tab("/")
+  tab.store(:local, "course", "from a later version")
+  tab.reload()
+  for hole in ["2 Horseshoe", "3 Keyhole"] { tab.click(hole) }
+  expect is_at(tab, "Tee", 48.0, 72.0) and tab.stored(:local, "course") == "from a later version"
+  tab.press_in("Tee", "right")
+  tab.reload()
+  expect is_at(tab, "Tee", 49.0, 72.0) and not tab.is_visible(unreadable)
+}
+
+// Rainbow's tee is at 53 in the tab that this returns, and there's room to save again.
+fn open_with_unsaved_tee() -> BrowserTab {
+  tab = open_tab("/")
+  tab.set_storage_full(true)
+  tab.press_in("Tee", "right")
+  tab.set_storage_full(false)
+  tab
+}
+
+test "a tab that couldn't save takes another's change, and says what it dropped" {
+  (first, second) = (open_with_unsaved_tee(), open_tab("/"))
+  second.click("2 Horseshoe")
+  second.press_in("Cup", "down")
+
+  // The notice has to be there when the volunteer comes back to this tab.
+  wait(60s)
+  first.click("3 Keyhole")
+  expect first.is_visible(dropped) and first.is_disabled("Undo") and not second.is_visible(dropped)
+  for _ in 0..2 {
+    for tab in [first, second] {
+      tab.click("2 Horseshoe")
+      expect is_at(tab, "Cup", 132.0, 37.0)
+      tab.click("1 Rainbow")
+      expect is_at(tab, "Tee", 52.0, 90.0)
+      tab.reload()
+    }
+  }
+}
+
+test "it keeps its work if the other only opens a hole, and saves it with the next change" {
+  (first, second) = (open_with_unsaved_tee(), open_tab("/"))
+  second.click("2 Horseshoe")
+  wait(1s)
+  expect is_at(first, "Tee", 53.0, 90.0) and not first.is_visible(dropped)
+  first.press_in("Tee", "right")
+  first.reload()
+  expect is_at(first, "Tee", 54.0, 90.0)
 }
