@@ -1,5 +1,9 @@
-import test_tabs { BrowserTab, open_tab, wait }
-import ./page_helpers { is_at }
+import json
+import random
+import test_tabs { BrowserTab, open_tab, role, wait }
+import ./page_helpers { is_at, saved_course }
+import ./rules/course { Course }
+import ./rules/plot { Spot }
 
 with test_tabs
 
@@ -84,4 +88,60 @@ test "it keeps its work if the other only opens a hole, and saves it with the ne
   first.press_in("Tee", "right")
   first.reload()
   expect is_at(first, "Tee", 54.0, 90.0)
+}
+
+// Saves a move of one hole's cup to the right, as a third tab would.
+fn move_cup_elsewhere(tab: BrowserTab, hole: Int, is_heard: Bool) {
+  var course = saved_course(tab) else return
+  course.holes[hole].layout.cup.x += 1
+  tab.store(:local, "course", json.encode(course), is_heard: is_heard)
+}
+
+// In these sessions, tees and cups only ever go right. So one that's further left has lost a move.
+fn has_work_of(course: Course, earlier: Course) -> Bool {
+  earlier.holes.size.all_below(i => {
+    (now, then) = (course.holes[i].layout, earlier.holes[i].layout)
+    now.tee.x >= then.tee.x and now.cup.x >= then.cup.x
+  })
+}
+
+type Step = move | open | undo_and_redo | fill_or_empty | third_tab | unheard_tab | garble | reload
+
+const steps: List<Step> = Step.all + [:move, :move, :move, :open, :open, :open, :fill_or_empty]
+
+test "no saved work is lost, in long sessions of two tabs, failed saves and missed ones" {
+  set_time_limit(240s)
+  var dice = random.new(each(1..=4)), is_full = false
+  tabs = [open_tab("/"), open_tab("/")]
+  tabs[0].press_in("Tee", "right")
+  for _ in 0..40 {
+    wait(1s)
+    (tab, step, hole) = (tabs[dice.below(2)], steps[dice.below(steps.size)], dice.below(3))
+    before = saved_course(tab)
+    match step {
+      :move => tab.press_in("Tee", "shift+right")
+      :open => tab.click(tab.texts(role(:tab))[hole])
+      :undo_and_redo => for key in ["ctrl+z", "ctrl+shift+z"] { tab.press_in("Tee", key) }
+      :fill_or_empty => {
+        is_full = not is_full
+        for each_tab in tabs { each_tab.set_storage_full(is_full) }
+      }
+      :third_tab | :unheard_tab => move_cup_elsewhere(tab, hole, step is :third_tab)
+      :garble => tab.store(:local, "course", "from a later version")
+      :reload => tab.reload()
+    }
+
+    wait(1s)
+    if before is some(earlier) and step is not :garble {
+      expect has_work_of(try saved_course(tab), earlier)
+    } else if step is not (:move | :undo_and_redo) {
+      expect tab.stored(:local, "course") == "from a later version"
+    }
+
+    // Saving nothing would lose no saved work either.
+    if step is :move and not is_full {
+      Spot { x, y } = (try saved_course(tab)).open_hole().layout.tee
+      expect is_at(tab, "Tee", F64(x) / 4.0, F64(y) / 4.0)
+    }
+  }
 }
