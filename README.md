@@ -43,8 +43,7 @@ and redo.
 - **Should a sharp joint in a curve be marked?** Where rails meet or cross, that's taken as two
   boards and not a bend, so it never is.
 - **Does a course need a file of its own?** It's only in one browser, and a link saves one hole. A
-  deleted hole is gone after a reload. After a warning that a save has failed, that tab stops taking
-  other tabs' changes.
+  deleted hole is gone after a reload.
 
 ## The rules that it keeps
 
@@ -121,6 +120,14 @@ play until it's six inches off the plot, so it can go round a rail that ends at 
 - *Proved:* Changing, adding or deleting a hole keeps every other, in order. When a course takes
   another tab's holes, its open hole stays open, if it's unchanged or is the only one that changed.
 - *Only tested:* That Undo and Redo open the hole that they change.
+
+**What's been saved wins.** A tab looks at what's saved before it saves anything. If another tab has
+changed the holes, it takes those, and drops any changes of its own that weren't saved, with a notice
+that stays until it's dismissed. Otherwise it keeps work that it couldn't save, and saves it with the
+next change. Opening holes leaves an unreadable save alone, and the first change replaces it.
+
+- *Only tested:* All of that. A browser has no lock on its storage, so if two tabs save within a few
+  milliseconds of each other, one change may be lost.
 
 Everything that the page itself draws, prints and saves is only tested, including the marks on the
 plan.

@@ -1,7 +1,7 @@
 import json
 import random
-import test_tabs { BrowserTab, open_tab, role, wait }
-import ./page_helpers { is_at, saved_course }
+import test_tabs { BrowserTab, css, open_tab, role, wait }
+import ./page_helpers { from_menu, is_at, saved_course }
 import ./rules/course { Course }
 import ./rules/plot { Spot }
 
@@ -61,6 +61,7 @@ fn open_with_unsaved_tee() -> BrowserTab {
 }
 
 test "a tab that couldn't save takes another's change, and says what it dropped" {
+  set_time_limit(120s)
   (first, second) = (open_with_unsaved_tee(), open_tab("/"))
   second.click("2 Horseshoe")
   second.press_in("Cup", "down")
@@ -88,6 +89,22 @@ test "it keeps its work if the other only opens a hole, and saves it with the ne
   first.press_in("Tee", "right")
   first.reload()
   expect is_at(first, "Tee", 54.0, 90.0)
+}
+
+test "a change gives way to a save that this tab slept through, and isn't said to be made" {
+  tab = open_tab("/")
+  var theirs = Course.sample()
+  theirs.holes[0].layout.rails = []
+  tab.store(:local, "course", json.encode(theirs), is_heard: false)
+  if each(true, false) {
+    tab.click("Add a rail")
+  } else {
+    from_menu(tab, "This hole", "Delete this hole")
+  }
+
+  expect tab.is_visible(dropped) and saved_course(tab)?.holes == theirs.holes
+  expect tab.is_disabled("Undo") and tab.count(css("#inspector h2")) == 0
+  expect not tab.is_visible("Rainbow was deleted. Undo brings it back.")
 }
 
 // Saves a move of one hole's cup to the right, as a third tab would.

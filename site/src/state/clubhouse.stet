@@ -1,14 +1,24 @@
 // The course, which is kept in the browser, and its history.
+import json
 import storage
 import extra/undo
 import widgets/toasts
 import ../rules/course { Course }
 
-live saved = storage.slot("course", Course.sample(), on.outside_change: adopt_saved())
+const key = "course"
+
+// After a failed save, the slot has what it couldn't save, and stops hearing other tabs. So it's
+// only read as the page opens, and from then on the storage itself is.
+live saved = storage.slot(key, Course.sample())
+live other_tabs = storage.watch(key, on.outside_change: hear_other_tab())
 
 // This is a copy of what's saved, so that work can go on if the browser's storage is full.
 pub var course = @saved.value
 var history = undo.History<Course>.new()
+
+// The holes as this tab last saved or read them. Others in the storage are another tab's work, and
+// others in `course` are work that hasn't been saved.
+var known_holes = @saved.value.holes
 
 pub live hole = @course.open_hole()
 
@@ -18,16 +28,17 @@ pub live hole_place = (@course.open, @course.holes.size)
 pub live can_undo = @history.can_undo()
 pub live can_redo = @history.can_redo()
 
-// Makes a change as one step that can be undone.
-pub fn set_course(next: Course) {
-  if next == @course { return }
+// Makes a change as one step that can be undone. Returns false if it gave way to another tab's.
+pub fn set_course(next: Course) -> ignorable Bool {
+  if next == @course { return true }
   @history.record(replace(edit @course, next))
-  @saved.set(@course)
+  save()
+  next == @course
 }
 
 pub fn open(index: Size) {
   @course.open = index
-  @saved.set(@course)
+  if stored() is not :unreadable { save() }
 }
 
 pub fn step_back() {
@@ -42,21 +53,57 @@ pub fn step_forward() {
 
 fn step_to(next: Course) {
   @course = next.opened_at_change(@course)
+  save()
+}
+
+type Stored = nothing | unreadable | readable(Course)
+
+fn stored() -> Stored {
+  text = Storage.get(:local, key) else return :nothing
+  :readable(json.try_decode<Course>(text) else return :unreadable)
+}
+
+// What's been saved wins. A tab that was asleep may not have heard of it, so each save looks first.
+fn save() {
+  if stored() is :readable(theirs) { adopt(theirs) }
   @saved.set(@course)
+  if not @saved.has_failed { @known_holes = @course.holes }
+}
+
+fn hear_other_tab() {
+  match stored() {
+    :readable(theirs) => adopt(theirs)
+    :nothing => save()  // The storage has been cleared, so this tab has the only copy.
+    :unreadable => {}
+  }
 }
 
 // Each tab keeps its own hole open. The history has to go, or Undo would erase the other tab's
 // work.
-fn adopt_saved() {
-  // If the storage has been cleared, this tab has the only copy.
-  theirs = @saved.found else return @saved.set(@course)
+fn adopt(theirs: Course) {
+  if theirs.holes == @known_holes { return }
+  has_unsaved_work = @course.holes != @known_holes
+  @known_holes = theirs.holes
   if theirs.holes == @course.holes { return }
   @course = @course.with_holes_of(theirs)
   @history.clear()
+
+  // This stays until it's dismissed, since the volunteer is looking at the other tab.
+  if has_unsaved_work {
+    toasts.show(
+      "Another tab changed the course, so the changes that couldn't be saved here were dropped.",
+      kind: :warning,
+      duration: 0s,
+    )
+  }
 }
 
 task warn_if_unreadable {
   if @saved.is_unreadable {
-    toasts.show("Your saved course couldn't be read, so these are the sample holes.", kind: :error)
+    toasts.show(
+      "Your saved course couldn't be read, so these are the sample holes."
+        + " Changing them will replace it.",
+      kind: :error,
+    )
   }
 }

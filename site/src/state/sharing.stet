@@ -41,8 +41,9 @@ fn receive(code: Str) {
     kind: :error,
   )
 
-  clubhouse.set_course(course)
-  toasts.show("{hole.name} was added to your course.", kind: :success)
+  if clubhouse.set_course(course) {
+    toasts.show("{hole.name} was added to your course.", kind: :success)
+  }
 }
 
 fn decode(code: Str) -> Hole? {

@@ -84,6 +84,7 @@ fn add_pattern(pattern: Pattern) {
 
 fn delete() {
   name = copy clubhouse.hole.name
-  clubhouse.set_course(clubhouse.course.without_open_hole() else return)
-  toasts.show("{name} was deleted. Undo brings it back.")
+  if clubhouse.set_course(clubhouse.course.without_open_hole() else return) {
+    toasts.show("{name} was deleted. Undo brings it back.")
+  }
 }

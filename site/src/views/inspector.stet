@@ -111,8 +111,9 @@ fn refuse() {
 }
 
 fn add_rail() {
-  workshop.set_layout(carpentry.with_new_rail(workshop.layout) else return)
-  workshop.select(:board(workshop.layout.rails.size - 1))
+  next = carpentry.with_new_rail(workshop.layout) else return
+  workshop.set_layout(next)
+  if workshop.layout == next { workshop.select(:board(next.rails.size - 1)) }
 }
 
 pub fn remove_selected_rail() {
