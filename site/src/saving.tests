@@ -1,8 +1,9 @@
+import codec
 import json
 import random
-import test_tabs { BrowserTab, css, open_tab, role, wait }
+import test_tabs { BrowserTab, css, open_blank_tab, open_tab, role, wait }
 import ./page_helpers { from_menu, is_at, saved_course }
-import ./rules/course { Course }
+import ./rules/course { Course, Hole }
 import ./rules/plot { Spot }
 
 with test_tabs
@@ -49,6 +50,17 @@ test "opening holes leaves an unreadable save alone, and the first change replac
   tab.press_in("Tee", "right")
   tab.reload()
   expect is_at(tab, "Tee", 49.0, 72.0) and not tab.is_visible(unreadable)
+}
+
+test "so does opening a link, which comes before the notice can be read" {
+  tab = open_blank_tab()
+  tab.store(:local, "course", "from a later version")
+  tab.visit("/#hole={codec.base64_url(json.encode(Hole(:lane)))}")
+  expect tab.is_visible(unreadable) and is_at(tab, "Tee", 60.0, 72.0)
+  expect tab.stored(:local, "course") == "from a later version"
+  tab.press_in("Tee", "right")
+  tab.reload()
+  expect is_at(tab, "Tee", 61.0, 72.0)
 }
 
 // Rainbow's tee is at 53 in the tab that this returns, and there's room to save again.
