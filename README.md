@@ -124,7 +124,7 @@ play until it's six inches off the plot, so it can go round a rail that ends at 
 **What's been saved wins.** A tab looks at what's saved before it saves anything. If another tab has
 changed the holes, it takes those, and drops any changes of its own that weren't saved, with a notice
 that stays until it's dismissed. Otherwise it keeps work that it couldn't save, and saves it with the
-next change. Opening holes leaves an unreadable save alone, and the first change replaces it.
+next change. Opening holes leaves an unreadable save alone, even one from a link, which then isn't saved yet. The first change replaces it.
 
 - *Only tested:* All of that. A browser has no lock on its storage, so if two tabs save within a few
   milliseconds of each other, one change may be lost.

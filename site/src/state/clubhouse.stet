@@ -29,16 +29,16 @@ pub live can_undo = @history.can_undo()
 pub live can_redo = @history.can_redo()
 
 // Makes a change as one step that can be undone. Returns false if it gave way to another tab's.
-pub fn set_course(next: Course) -> ignorable Bool {
+pub fn set_course(next: Course, spares_unreadable: Bool = false) -> ignorable Bool {
   if next == @course { return true }
   @history.record(replace(edit @course, next))
-  save()
+  save(spares_unreadable)
   next == @course
 }
 
 pub fn open(index: Size) {
   @course.open = index
-  if stored() is not :unreadable { save() }
+  save(spares_unreadable: true)
 }
 
 pub fn step_back() {
@@ -64,8 +64,13 @@ fn stored() -> Stored {
 }
 
 // What's been saved wins. A tab that was asleep may not have heard of it, so each save looks first.
-fn save() {
-  if stored() is :readable(theirs) { adopt(theirs) }
+fn save(spares_unreadable: Bool = false) {
+  match stored() {
+    :readable(theirs) => adopt(theirs)
+    :unreadable if spares_unreadable => return
+    :unreadable | :nothing => {}
+  }
+
   @saved.set(@course)
   if not @saved.has_failed { @known_holes = @course.holes }
 }

@@ -41,7 +41,8 @@ fn receive(code: Str) {
     kind: :error,
   )
 
-  if clubhouse.set_course(course) {
+  // This may run as the page opens, before anyone has read that a change would replace their save.
+  if clubhouse.set_course(course, spares_unreadable: true) {
     toasts.show("{hole.name} was added to your course.", kind: :success)
   }
 }
