@@ -2,6 +2,7 @@ import site
 import widgets/tabs
 import widgets/toasts { ToastList }
 import widgets/tooltips { Tooltips }
+import ./state/clubhouse
 import ./views/build_sheet { BuildSheet }
 import ./views/inspector { Inspector }
 import ./views/materials_form { MaterialsForm }
@@ -14,6 +15,9 @@ import ./views/warnings { Warnings }
 
 // The site works from any folder of a club's web space.
 const config = site.Config { base: "./" }
+
+// Nothing is saved except by the one function that first looks for work that it would erase.
+claim never uses Storage.set except [clubhouse.save]
 
 view Page() {
   <div on.keydown={run_shortcut(event)}>

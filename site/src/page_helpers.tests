@@ -34,7 +34,9 @@ pub fn from_menu(tab: BrowserTab, menu: Str, item: Str) {
   tab.click(role(:menuitem, item))
 }
 
-pub fn saved_course(tab: BrowserTab) -> Course? { json.try_decode(try tab.stored(:local, "course")) }
+pub fn saved_course(tab: BrowserTab) -> Course? {
+  json.try_decode(try tab.stored(:local, "course"))
+}
 
 // Turns the first hole into the open putt whose figures survey.tests works out by hand.
 pub fn make_ten_footer(tab: BrowserTab) {

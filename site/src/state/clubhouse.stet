@@ -64,7 +64,7 @@ fn stored() -> Stored {
 }
 
 // What's been saved wins. A tab that was asleep may not have heard of it, so each save looks first.
-fn save(spares_unreadable: Bool = false) {
+pub fn save(spares_unreadable: Bool = false) {
   match stored() {
     :readable(theirs) => adopt(theirs)
     :unreadable if spares_unreadable => return
