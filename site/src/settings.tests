@@ -41,3 +41,18 @@ test "a stiffer material marks the tight rails, until they're eased" {
   expect tab.count(marked) == 0 and not tab.is_visible("Ease to fit")
   expect is_at(tab, "Rail C bend", 144.0, 111.0 - 20.25) and is_at(tab, "Rail A bend", 144.0, 14.0)
 }
+
+test "a refused figure says what's allowed" {
+  tab = open_tab("/")
+  tab.focus("Cup")
+  for (field, text, allowed) in [
+    ("Carpet roll", "25", "Enter from 3 to 20 feet, to one decimal place."),
+    ("Rail rebound", "999", "Enter a whole number from 10 to 95."),
+    ("Rail drag", "61", "Enter a whole number from 0 to 60."),
+    ("Tightest bend", "0", "Enter a whole number from 1 to 600."),
+    ("From left", "999", "Enter from 0 to 288 inches."),
+  ] {
+    enter(tab, field, text)
+    expect tab.is_visible("{field}: {allowed}") and score(tab)[2] == "336 of 36,000"
+  }
+}
