@@ -1,5 +1,5 @@
-import test_tabs { css, open_tab }
-import ./page_helpers { enter, is_at, score }
+import test_tabs { BrowserTab, css, open_tab, wait }
+import ./page_helpers { enter, is_at, saved_course, score }
 import ./rules/layout { Layout }
 import ./rules/materials { Materials }
 import ./rules/patterns { Pattern }
@@ -54,5 +54,44 @@ test "a refused figure says what's allowed" {
   ] {
     enter(tab, field, text)
     expect tab.is_visible("{field}: {allowed}") and score(tab)[2] == "336 of 36,000"
+  }
+}
+
+fn refusals(tab: BrowserTab, field: Str) -> List<Text> {
+  tab.texts(css("[data-kind]")).filter(notice => notice.starts_with("{field}: "))
+}
+
+test "every field takes both ends of its range, and gives them for any figure beyond" {
+  set_time_limit(120s)
+  (knob, field, least, most) = each(
+    ("Tee", "Carpet roll", 3, 20),
+    ("Tee", "Rail rebound", 10, 95),
+    ("Tee", "Rail drag", 0, 60),
+    ("Tee", "Tightest bend", 1, 600),
+    ("Tee", "From left", 0, 288),
+    ("Cup", "From top", 0, 144),
+    ("Stake 5", "From left", 0, 288),
+    ("Rail E bend", "Bow", -288, 288),
+  )
+
+  // The new rail is short and joins no other, so nothing but its range refuses a figure.
+  tab = open_tab("/")
+  tab.click("Add a rail")
+  tab.focus(knob)
+  before = saved_course(tab)
+  for text in ["{least - 1}", "{most + 1}", "{F64(least) - 0.01}", "{most}.01", "9".repeat(30)] {
+    for key in ["enter", "tab"] {
+      tab.type(field, text)
+      tab.press(key)
+      expect refusals(tab, field).count(it => it.contains("from {least} to {most}")) == 1
+      expect saved_course(tab) == before
+      wait(10s)
+    }
+  }
+
+  for end in [least, most] {
+    earlier = saved_course(tab)
+    enter(tab, field, "{end}")
+    expect saved_course(tab) != earlier and refusals(tab, field).is_empty()
   }
 }
