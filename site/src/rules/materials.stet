@@ -11,9 +11,9 @@ pub const rail_thickness = 1.5
 pub const contact_distance = ball_radius + rail_thickness / 2.0
 
 pub type Tenths = Decimal(1)
-pub type CarpetRoll = Tenths where 3.0 <= it <= 20.0, "Enter from 3 to 20 feet."
-pub type Rebound = Int where 10 <= it <= 95, "Enter a whole number from 10 to 95."
-pub type CurveLoss = Int where 0 <= it <= 60, "Enter a whole number from 0 to 60."
+pub type CarpetRoll = Tenths where 3.0 <= it <= 20.0
+pub type Rebound = Int where 10 <= it <= 95
+pub type CurveLoss = Int where 0 <= it <= 60
 
 pub data Materials {
   carpet_roll: CarpetRoll = 10.0,  // The feet that a ball rolls from 6 ft/s, as off a Stimpmeter.

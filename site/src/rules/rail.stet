@@ -10,7 +10,7 @@ const shortest_span = 3 * quarters_per_inch
 pub type Bow = Int where -plot.width <= it <= plot.width
 
 // The tightest radius that a material can be bent to, in inches.
-pub type BendLimit = Int where 1 <= it <= 600, "Enter a whole number from 1 to 600."
+pub type BendLimit = Int where 1 <= it <= 600
 
 pub data Rail { start: Spot, end: Spot, bow: Bow = 0 }
   where are_far_enough(start, end) and is_half_circle_at_most(start, end, bow)

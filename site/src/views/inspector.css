@@ -10,7 +10,7 @@
 p { margin: 0; }
 label { display: flex; align-items: center; gap: 0.5rem; white-space: nowrap; }
 .input { width: 7rem; }
-input { width: 100%; min-width: 0; }
+.input :global(input) { width: 100%; min-width: 0; }
 .facts { display: grid; min-width: 6.5rem; font-size: 0.8rem; line-height: 1.25; }
 .way-in { display: none; }
 :global(.stage:has(.knob:focus-visible)) .way-in { display: block; }

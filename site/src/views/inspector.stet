@@ -5,14 +5,10 @@ import ../rules/arc { Arc }
 import ../rules/carpentry
 import ../rules/handles { Handle }
 import ../rules/layout { max_rails }
-import ../rules/plot { depth_inches, width_inches }
 import ../rules/tape
 import ../rules/vector { Vector, nearest_quarters }
 import ../state/workshop
-
-type FromLeft = F64 where 0.0 <= it <= F64(width_inches), "Enter from 0 to 288 inches."
-type FromTop = F64 where 0.0 <= it <= F64(depth_inches), "Enter from 0 to 144 inches."
-type BowInches = F64 where it.abs() <= F64(width_inches), "Enter from -288 to 288 inches."
+import ./figure_field { FigureField }
 
 pub view Inspector() {
   <section id="inspector" class="panel" aria-label="Selection" tabindex="-1">
@@ -46,22 +42,10 @@ view PlaceFields(handle: Handle) {
   }
 
   <Inches label="From left">
-    <input
-      aria-label="From left"
-      type="number"
-      step="any"
-      value={FromLeft(@place.x)}
-      on.change={move_to(value, @place.y)}
-    />
+    <FigureField figure={:from_left} shown="{@place.x}" on.accept={move_to(value, @place.y)}/>
   </Inches>
   <Inches label="From top">
-    <input
-      aria-label="From top"
-      type="number"
-      step="any"
-      value={FromTop(@place.y)}
-      on.change={move_to(@place.x, value)}
-    />
+    <FigureField figure={:from_top} shown="{@place.y}" on.accept={move_to(@place.x, value)}/>
   </Inches>
 }
 
@@ -76,13 +60,7 @@ view RailFields(index: Int) {
   }
 
   <Inches label="Bow">
-    <input
-      aria-label="Bow"
-      type="number"
-      step="any"
-      value={BowInches(@arc.bow)}
-      on.change={set_bow(value)}
-    />
+    <FigureField figure={:bow} shown="{@arc.bow}" on.accept={set_bow(value)}/>
   </Inches>
   <p class="facts" class.danger={workshop.layout.unbuildable().has(index)}>
     <span>"{tape.long(@arc.length())} long"</span>

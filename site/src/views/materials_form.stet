@@ -1,12 +1,17 @@
-import ../rules/materials { Materials, Stock }
+import ../rules/materials { Materials, Stock, Tenths }
 import ../rules/layout { Layout }
 import ../state/workshop
+import ./figure_field { FigureField }
 
 fn use(materials: Materials) { workshop.set_layout(Layout { ..workshop.layout, materials }) }
 
 pub view MaterialsForm() {
   live now = workshop.layout.materials
   live stock = Stock.all.first_where(stock => stock.bend_limit == @now.bend_limit)
+
+  fn set_carpet_roll(feet: F64) {
+    use(Materials { ..@now, carpet_roll: Tenths.units(Int((feet * 10.0).round())) })
+  }
 
   <section class="panel fields" aria-label="Materials">
     <h2>"Materials"</h2>
@@ -15,28 +20,24 @@ pub view MaterialsForm() {
       unit="ft"
       hint="How far a ball runs off a ramp that's 10 inches high"
     >
-      <input
-        aria-label="Carpet roll"
-        type="number"
-        step="0.1"
-        value={@now.carpet_roll}
-        on.change={use(Materials { ..@now, carpet_roll: value })}
+      <FigureField
+        figure={:carpet_roll}
+        shown="{@now.carpet_roll}"
+        on.accept={set_carpet_roll(value)}
       />
     </Setting>
     <Setting label="Rail rebound" unit="%" hint="The speed that it keeps after a head-on hit">
-      <input
-        aria-label="Rail rebound"
-        type="number"
-        value={@now.rebound}
-        on.change={use(Materials { ..@now, rebound: value })}
+      <FigureField
+        figure={:rebound}
+        shown="{@now.rebound}"
+        on.accept={use(Materials { ..@now, rebound: Int(value) })}
       />
     </Setting>
     <Setting label="Rail drag" unit="%" hint="The speed that it loses riding round a quarter turn">
-      <input
-        aria-label="Rail drag"
-        type="number"
-        value={@now.curve_loss}
-        on.change={use(Materials { ..@now, curve_loss: value })}
+      <FigureField
+        figure={:curve_loss}
+        shown="{@now.curve_loss}"
+        on.accept={use(Materials { ..@now, curve_loss: Int(value) })}
       />
     </Setting>
     <Setting
@@ -44,11 +45,10 @@ pub view MaterialsForm() {
       unit="in"
       hint="The smallest radius. Try an offcut before you buy."
     >
-      <input
-        aria-label="Tightest bend"
-        type="number"
-        value={@now.bend_limit}
-        on.change={use(Materials { ..@now, bend_limit: value })}
+      <FigureField
+        figure={:bend_limit}
+        shown="{@now.bend_limit}"
+        on.accept={use(Materials { ..@now, bend_limit: Int(value) })}
       />
     </Setting>
     <select

@@ -1,0 +1,16 @@
+import ./materials { CarpetRoll, CurveLoss, Rebound, Tenths }
+import ./rail { BendLimit }
+
+test "a material's field takes just what a hole can keep" {
+  for n in -700..=700 {
+    expect Figure.rebound.read("{n}") == Rebound.of(n).map(it => F64(it))
+    expect Figure.curve_loss.read("{n}") == CurveLoss.of(n).map(it => F64(it))
+    expect Figure.bend_limit.read("{n}") == BendLimit.of(n).map(it => F64(it))
+    roll = Tenths.units(n)
+    expect Figure.carpet_roll.read("{roll}") == CarpetRoll.of(roll).map(_ => F64(n) / 10.0)
+  }
+}
+
+expect Figure.rebound.read("55.5") is none and Figure.carpet_roll.read("5.55") is none
+expect Figure.from_left.read("60.125") == 60.125
+expect Figure.all.all(figure => ["", "NaN", "inf", "ten"].all(text => figure.read(text) is none))

@@ -1,0 +1,19 @@
+import widgets/toasts
+import ../rules/figures { Figure }
+
+// The field's value is text, since one that's a number refuses an entry without saying its range.
+pub view FigureField(figure: Figure, shown: Str, on.accept: F64) {
+  fn submit(typed: Str) {
+    number = figure.read(typed)
+      else return toasts.show("{figure.label}: {figure.advice()}", kind: :warning)
+    on.accept(number)
+  }
+
+  <input
+    aria-label={figure.label}
+    type="number"
+    step={figure.grain.step}
+    value={shown}
+    on.change={submit(value)}
+  />
+}
