@@ -15,6 +15,9 @@
 
 html, body { background: var(--desk); }
 
+/* On a narrow screen, the notice of a failed save would cover a toast. */
+:root:has(#notices button) .toasts { --toasts-inset: auto 1rem 5.5rem auto; }
+
 .panel {
   padding: 0.75rem 1rem;
   border: 1px solid var(--border);

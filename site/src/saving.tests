@@ -93,7 +93,32 @@ test "a tab that couldn't save takes another's change, and says what it dropped"
   }
 }
 
-test "it keeps its work if the other only opens a hole, and saves it with the next change" {
+test "on a phone, that notice isn't covered by the one of the failed save, and it's not printed" {
+  set_time_limit(120s)
+  (first, second) = (open_with_unsaved_tee(), open_tab("/"))
+  first.resize(360, 740)
+  second.press_in("Cup", "down")
+  wait(1s)
+  toast = css("[data-kind='warning']")
+  (upper, lower) = (first.bounding_box(toast), first.bounding_box(css("#notices")))
+  expect first.is_visible(dropped) and upper.y + upper.height <= lower.y
+  first.set_printing(true)
+  expect not first.is_visible(dropped)
+}
+
+test "a tab with nothing unsaved takes another's change without a word" {
+  (first, second) = (open_tab("/"), open_tab("/"))
+  for y in [89.0, 90.0] {
+    second.press_in("Cup", "down")
+    wait(1s)
+    expect is_at(first, "Cup", 236.0, y) and not first.is_visible(dropped)
+    first.set_storage_full(true)
+    for hole in ["2 Horseshoe", "1 Rainbow"] { first.click(hole) }
+    first.set_storage_full(false)
+  }
+}
+
+test "a tab that couldn't save keeps its work if another only opens a hole, and saves it later" {
   (first, second) = (open_with_unsaved_tee(), open_tab("/"))
   second.click("2 Horseshoe")
   wait(1s)
