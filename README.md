@@ -7,6 +7,9 @@ strengths. It maps the ones that drop, and rates the hole by its widest run of a
 It's a web page with no server, written in Stet. Stet's pages are experimental, and this one has
 only been tried in Chromium.
 
+Nobody has compared it with a real hole. The carpet is level, and the ball doesn't spin, hop or lip
+out. The materials' starting figures are guesses, so measure your own.
+
     stet run --watch    # serves it on this computer
     stet prove          # proves the claims
     stet test           # runs the tests, some of them in Chromium
@@ -27,23 +30,6 @@ only been tried in Chromium.
 The arrow keys move the knob that has the focus by an inch, or a quarter with Shift. Enter goes from
 a knob to its figures. Delete removes a rail, Escape cancels a drag, and Ctrl+Z and Ctrl+Shift+Z undo
 and redo.
-
-## Open questions
-
-- **Is a run of angles at one strength, or at any?** Here it's at one, since a player hits a putt
-  only one way. A tie goes to the softer putt.
-- **Where should the ratings begin?** Tough at 1°, Fair at 3°, Friendly at 6° and Giveaway at 12°
-  are our own choice.
-- **How close is it to a real hole?** Nobody has compared them. The carpet is level, and the ball
-  doesn't spin, hop or lip out. The materials' starting figures are guesses, so measure your own.
-- **Should "Ease to fit" refuse to move a rail onto or past the tee or the cup?** It goes ahead, and
-  Undo takes it back. Onto either, the hole is "Not playable", as Dogleg is in composite decking.
-- **Should a joint come apart?** Only Undo or removing a rail parts one. A stake that the arrow keys
-  take exactly over another joins it, and carries it along.
-- **Should a sharp joint in a curve be marked?** Where rails meet or cross, that's taken as two
-  boards and not a bend, so it never is.
-- **Does a course need a file of its own?** It's only in one browser, and a link saves one hole. A
-  deleted hole is gone after a reload.
 
 ## The rules that it keeps
 
@@ -66,8 +52,8 @@ other, in whole numbers.
   its stakes and its bow.
 
 **A ball that's too fast rolls over the cup.** The limit is 64 inches a second for a ball that's dead
-center, 48 halfway to the edge, and nothing at the edge. But a ball that would stop before it got
-across always drops.
+center, 48 halfway to the edge, and nothing at the edge. But a ball that would stop over the cup
+always drops.
 
 - *Proved:* A putt is counted only if its route comes to the layout's cup, and the ball is slow
   enough for its line when it's there. Each move that goes into the cup from outside is judged, and
@@ -92,7 +78,9 @@ across always drops.
   material's limit. "Ease to fit" leaves none that is. It changes nothing but the bows of those
   rails, and leaves each the deepest bow that can be built on the same side.
 
-**The rating is by the widest run.**
+**The rating is by the widest run.** A run is at one strength, since a player hits a putt only one
+way, and a tie goes to the softer putt. Tough begins at 1°, Fair at 3°, Friendly at 6° and Giveaway
+at 12°.
 
 - *Proved:* Every putt in the run drops, no strength has a wider one, and no softer strength has one
   as wide. The scorecard's best aim and strength are a putt that drops. A hole is "No ace" just when
@@ -121,13 +109,15 @@ play until it's six inches off the plot, so it can go round a rail that ends at 
   another tab's holes, its open hole stays open, if it's unchanged or is the only one that changed.
 - *Only tested:* That Undo and Redo open the hole that they change.
 
-**What's been saved wins.** A tab looks at what's saved before it saves anything. If another tab has
-changed the holes, it takes those, and drops any changes of its own that weren't saved, with a notice
-that stays until it's dismissed. Otherwise it keeps work that it couldn't save, and saves it with the
-next change. Opening holes leaves an unreadable save alone, even one from a link, which then isn't saved yet. The first change replaces it.
+**What's been saved wins,** so opening a hole never loses it. If another tab has changed the holes,
+this one takes them before it saves anything. It drops any changes of its own that weren't saved,
+with a notice that stays until it's dismissed. Otherwise it keeps work that it couldn't save, and
+saves it with the next change. Opening holes leaves an unreadable save alone, and the first change
+replaces it. Until then, a hole that a link has added isn't saved either.
 
-- *Only tested:* All of that. A browser has no lock on its storage, so if two tabs save within a few
-  milliseconds of each other, one change may be lost.
+- *Checked by the compiler:* Only one function saves anything.
+- *Only tested:* That it keeps these rules. A browser has no lock on its storage, so if two tabs save
+  within a few milliseconds of each other, one change may be lost.
 
 Everything that the page itself draws, prints and saves is only tested, including the marks on the
 plan.
@@ -140,6 +130,14 @@ plan.
   the nearest eighth of an inch, except that a radius is rounded down.
 - A hole with an unbuildable rail is still rated. One isn't if the ball doesn't fit on the tee, or
   between the cup and a rail, or if the tee is in the cup.
+- "Ease to fit" goes ahead, wherever that leaves the tee and the cup. The hole may then be "Not
+  playable" or shut off, and Undo takes it back.
+- A stake joins another that it's dropped on, or that the arrow keys take it exactly over. Only Undo
+  or removing a rail parts them. A sharp joint is two boards, and is never marked as unbuildable.
+- A typed figure that's out of range is refused with both ends of its range. Within its range, a bow
+  is still cut down to a half circle, and refused if the rail would leave the plot.
+- A course is kept in one browser, with no file. A link saves one hole, and a deleted hole is gone
+  after a reload.
 - Splitting a rail rounds its halves to quarter inches, which can change the count, and can leave
   one a hair off the plot.
 - Hits in a row on one rail are called one bank, however sharp they are.
