@@ -19,6 +19,8 @@ pub table Figure | label: Str      | least: Int    | most: Int    | grain: Grain
 }
 
 pub fn Figure.read(self, typed: Str) -> F64? {
+  claim if result is some(number) { F64(@least) <= number <= F64(@most) }
+
   number = try typed.to_float()
   if @grain.places is some(places) and number.round_to(places) != number { return none }
   if F64(@least) <= number <= F64(@most) { number } else { none }
