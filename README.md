@@ -24,7 +24,10 @@ out. The materials' starting figures are guesses, so measure your own.
   and the tightest bend that your boards will make.
 - **Read the map.** Gold is the widest run. Point at any putt to see its path, and click to watch
   it. "Fire the fan" hits 360 balls at once.
-- **Print the build sheet.** It has the stakes, the cut lengths and each curve's offsets.
+- **Print the build sheet.** It has the stakes, the cut lengths, each rail's pieces and splices, and
+  each curve's offsets.
+- **Order the lumber.** Tick the holes to build, and enter your boards' length and price. The order
+  says how many to buy, and how to cut each one.
 - **Keep a course** of up to 18 holes, which is saved in the browser. A link sends a copy of one.
 
 The arrow keys move the knob that has the focus by an inch, or a quarter with Shift. Enter goes from
@@ -103,6 +106,16 @@ play until it's six inches off the plot, so it can go round a rail that ends at 
   curve, and expect it to be within a sixteenth of an inch of the rail that the ball was played
   against. They hold each cut length to the same.
 
+**A rail is cut in the fewest pieces that cover its printed cut length.** From its first stake, all
+but the last are whole boards. Spare goes on the last, as far as a board allows. If a spliced rail's
+last piece is then under 2 feet, it becomes 2 feet, and the one before gives up the difference.
+
+**A crew that buys and cuts just what the order says has every ticked rail at full length.** Each
+piece is cut once, from its own stock, and no board is asked for more than it has. Holes with the
+same Tightest bend are of one stock. One kerf is lost between neighboring pieces, and the offcut is
+what's left after one more. The plan takes the longest piece first, and cuts each from the first
+board that has room, so the order of holes and rails doesn't change how many boards it takes.
+
 **Work on one hole leaves the others alone.**
 
 - *Proved:* Changing, adding or deleting a hole keeps every other, in order. When a course takes
@@ -110,10 +123,11 @@ play until it's six inches off the plot, so it can go round a rail that ends at 
 - *Only tested:* That Undo and Redo open the hole that they change.
 
 **What's been saved wins,** so opening a hole never loses it. If another tab has changed the holes,
-this one takes them before it saves anything. It drops any changes of its own that weren't saved,
-with a notice that stays until it's dismissed. Otherwise it keeps work that it couldn't save, and
-saves it with the next change. Opening holes leaves an unreadable save alone, and the first change
-replaces it. Until then, a hole that a link has added isn't saved either.
+their ticks or the order's figures, this one takes them before it saves anything. It drops any
+changes of its own that weren't saved, with a notice that stays until it's dismissed. Otherwise it
+keeps work that it couldn't save, and saves it with the next change. Opening holes leaves an
+unreadable save alone, and the first change replaces it. Until then, a hole that a link has added
+isn't saved either.
 
 - *Checked by the compiler:* Only one function saves anything.
 - *Only tested:* That it keeps these rules. A browser has no lock on its storage, so if two tabs save
@@ -138,6 +152,11 @@ plan.
   is still cut down to a half circle, and refused if the rail would leave the plot.
 - A course is kept in one browser, with no file. A link saves one hole, and a deleted hole is gone
   after a reload.
+- Every hole begins ticked, even a copy or one from a link. A link carries no tick and none of the
+  order's figures. A ticked hole that's unbuildable, "Not playable" or shut off is still counted,
+  and is named at the top of the order.
+- A stock's Board length (4 to 24 feet) and Price per board (up to $999.99) are remembered while no
+  hole uses it. The course has one Saw kerf (up to ½ inch) and one Spare (up to 6 inches).
 - Splitting a rail rounds its halves to quarter inches, which can change the count, and can leave
   one a hair off the plot.
 - Hits in a row on one rail are called one bank, however sharp they are.
