@@ -3,9 +3,10 @@ import ./green { Aim, aims_per_degree, straight_at_cup }
 import ./speed { Strength, launch_speed }
 
 const fractions: List<Text> = ["", "⅛", "¼", "⅜", "½", "⅝", "¾", "⅞"]
-const eighths_per_foot = 12 * 8
+pub const eighths_per_inch = 8
+pub const eighths_per_foot = 12 * eighths_per_inch
 
-fn nearest_eighths(inches: F64) -> Size { Int((max(inches, 0.0) * 8.0).round()) }
+pub fn nearest_eighths(inches: F64) -> Size { Int((max(inches, 0.0) * 8.0).round()) }
 
 fn in_inches(eighths: Size) -> Text {
   whole = if 0 < eighths < 8 { "" } else { "{eighths / 8}" }
@@ -16,8 +17,9 @@ fn in_inches(eighths: Size) -> Text {
 pub fn short(inches: F64) -> Text { in_inches(nearest_eighths(inches)) }
 
 // Such as 4' 7⅝".
-pub fn long(inches: F64) -> Text {
-  eighths = nearest_eighths(inches)
+pub fn long(inches: F64) -> Text { in_feet(nearest_eighths(inches)) }
+
+pub fn in_feet(eighths: Size) -> Text {
   if eighths < eighths_per_foot { return in_inches(eighths) }
   "{eighths / eighths_per_foot}' {in_inches(eighths % eighths_per_foot)}"
 }

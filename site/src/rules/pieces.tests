@@ -1,0 +1,49 @@
+import ./lumber { BoardFeet, SpareInches, Supply }
+import ./patterns { Pattern }
+
+fn listed(pattern: Pattern, rail: Size, board_feet: BoardFeet) -> List<Text> {
+  lumber = Lumber {}.with_supply(24, Supply { board_feet })
+  of_rail(0, pattern.layout(), rail, lumber).map(it => "{it.label()} {tape.in_feet(it.length)}")
+}
+
+test "a long rail is whole boards and then the rest, with the spare" {
+  expect listed(:rainbow, 0, 12) == [`1A-1 12' 0"`, `1A-2 11' 7⅝"`]
+  expect listed(:rainbow, 0, 8) == [`1A-1 8' 0"`, `1A-2 8' 0"`, `1A-3 7' 7⅝"`]
+  expect listed(:rainbow, 1, 12) == [`1B 8' ⅝"`]
+}
+
+test "the spare never adds a piece" {
+  expect listed(:rainbow, 1, 8) == [`1B 8' 0"`] and listed(:lane, 0, 18) == [`1A 18' 0"`]
+}
+
+test "a spliced rail's last piece is at least two feet, and the splice moves back for it" {
+  expect listed(:horseshoe, 0, 12) == [`1A-1 10' 6"`, `1A-2 2' 0"`]
+  expect splices(of_rail(0, Pattern.horseshoe.layout(), 0, Lumber {})) == [126 * 8]
+}
+
+// The ticket's three steps, one after another.
+fn by_hand(length: Int, board: Int, spare: Int) -> List<Int> {
+  var lengths = List<Int>(), left = length
+  while left > board {
+    lengths.push(board)
+    left -= board
+  }
+
+  for _ in 0..spare {
+    if left < board { left += 1 }
+  }
+
+  while not lengths.is_empty() and left < 24 * 8 {
+    lengths[lengths.size - 1] -= 1
+    left += 1
+  }
+
+  lengths + [left]
+}
+
+test "every length of rail is pieced as it would be by hand" {
+  (board, spare) = (each(4, 5, 12, 24) * 96, each(0, 2, 6) * 8)
+  for length in 3 * 8..=43 * 96 {
+    expect piece_lengths(length, board, spare).map(it => Int(it)) == by_hand(length, board, spare)
+  }
+}
