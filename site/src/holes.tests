@@ -1,9 +1,9 @@
 import codec
 import json
 import random
-import test_tabs { BrowserTab, css, open_tab, role, wait }
+import test_tabs { BrowserTab, css, open_blank_tab, open_tab, role, wait }
 import ./page_helpers { from_menu, hold, is_at, saved_course, score }
-import ./rules/course { Hole }
+import ./rules/course { Course, Hole }
 import ./rules/helpers { Clutter }
 import ./rules/materials { Materials }
 import ./rules/survey { Survey }
@@ -140,6 +140,25 @@ test "a link gives a friend the same hole and score, once, beside their own" {
 
   friend.visit(link.first_bytes(200))
   expect friend.is_visible("That link is damaged. Ask for it again.") and holes(friend).size == 4
+}
+
+test "a link carries no tick, and changes none" {
+  set_time_limit(120s)
+  (tab, draft) = (open_blank_tab(), Course { ..Course.sample().with_tick(2, false), open: 2 })
+  tab.store(:local, "course", json.encode(draft))
+  tab.visit("/")
+  tab.click("Copy a link to this hole")
+  copied = try tab.copied()
+  code = try copied.cut('=').1
+  expect json.parse(try codec.from_base64(code)).root().entries().map(it => "{it.name}")
+    == ["name", "layout"]
+  tab.click("1 Rainbow")
+  tab.visit("/#hole={code}")
+  expect saved_course(tab) == draft
+
+  // Nor is one taken from a link that's been written by hand.
+  tab.visit("/#hole={codec.base64_url(json.encode(Hole { ..Hole(:lane), is_ticked: false }))}")
+  expect (try saved_course(tab)).holes.last() == Hole(:lane)
 }
 
 // These rails are so lively that a putt banks many times, which magnifies any difference.

@@ -16,9 +16,9 @@ live other_tabs = storage.watch(key, on.outside_change: hear_other_tab())
 pub var course = @saved.value
 var history = undo.History<Course>.new()
 
-// The holes as this tab last saved or read them. Others in the storage are another tab's work, and
-// others in `course` are work that hasn't been saved.
-var known_holes = @saved.value.holes
+// The course as this tab last saved or read it. A difference in the storage is another tab's work,
+// and one in `course` is work that hasn't been saved.
+var known = @saved.value
 
 pub live hole = @course.open_hole()
 
@@ -72,7 +72,7 @@ pub fn save(spares_unreadable: Bool = false) {
   }
 
   @saved.set(@course)
-  if not @saved.has_failed { @known_holes = @course.holes }
+  if not @saved.has_failed { @known = @course }
 }
 
 fn hear_other_tab() {
@@ -86,11 +86,11 @@ fn hear_other_tab() {
 // Each tab keeps its own hole open. The history has to go, or Undo would erase the other tab's
 // work.
 fn adopt(theirs: Course) {
-  if theirs.holes == @known_holes { return }
-  has_unsaved_work = @course.holes != @known_holes
-  @known_holes = theirs.holes
-  if theirs.holes == @course.holes { return }
-  @course = @course.with_holes_of(theirs)
+  if theirs.has_same_work(@known) { return }
+  has_unsaved_work = not @course.has_same_work(@known)
+  @known = theirs
+  if theirs.has_same_work(@course) { return }
+  @course = @course.with_work_of(theirs)
   @history.clear()
 
   // This stays until it's dismissed, since the volunteer is looking at the other tab.

@@ -1,19 +1,26 @@
 // A link holds a whole hole after its #, so it needs no server.
 import browser
 import codec
-import json
+import json { Json }
 import router
 import widgets/toasts
-import ../rules/course { Hole }
+import ../rules/course { Hole, Name }
+import ../rules/layout { Layout }
 import ./clubhouse
 
 const prefix = "hole="
+
+// A hole's tick belongs to the course that it's in, so a link leaves it out.
+data Shared { name: Name, layout: Layout }
+Shared is Json
+
+fn Shared.of(hole: Hole) -> Shared { Shared { name: hole.name, layout: hole.layout } }
 
 pub action copy_link() {
   skip if running
 
   here = window.location.href
-  link = "{here.cut('#').0}#{prefix}{codec.base64_url(json.encode(clubhouse.hole))}"
+  link = "{here.cut('#').0}#{prefix}{codec.base64_url(json.encode(Shared.of(clubhouse.hole)))}"
   if await Clipboard.write(link) {
     toasts.show("The link is copied. Whoever opens it gets a copy of this hole.", kind: :success)
   } else {
@@ -33,9 +40,13 @@ task follow_link {
 
 // A shared hole is added to the course, and never replaces one.
 fn receive(code: Str) {
-  hole =
+  shared =
     decode(code) else return toasts.show("That link is damaged. Ask for it again.", kind: :error)
-  if clubhouse.course.holes.find(hole) is some(index) { return clubhouse.open(index) }
+  if clubhouse.course.holes.map(Shared.of).find(shared) is some(index) {
+    return clubhouse.open(index)
+  }
+
+  hole = Hole { name: shared.name, layout: shared.layout }
   course = clubhouse.course.with_added(hole) else return toasts.show(
     "Your course is full. Delete a hole, and open the link again.",
     kind: :error,
@@ -47,7 +58,7 @@ fn receive(code: Str) {
   }
 }
 
-fn decode(code: Str) -> Hole? {
+fn decode(code: Str) -> Shared? {
   bytes = try codec.from_base64(code)
-  json.try_decode<Hole>(try bytes.utf8())
+  json.try_decode<Shared>(try bytes.utf8())
 }
