@@ -27,6 +27,21 @@ test "the build sheet has the first hole's figures" {
   expect tab.is_visible("Walk from stake 3 to stake 4, and measure to your right.")
 }
 
+test "the build sheet has each rail's pieces, and gives and marks its splices" {
+  tab = open_tab("/")
+  expect tab.texts(css(".pieces .piece"))
+    == [`1A-1 12' 0"`, `1A-2 11' 7⅝"`, `1B 8' ⅝"`, `1C-1 12' 0"`, `1C-2 2' 5½"`, `1D 8' ⅝"`]
+  expect tab.texts(css(".pieces tbody td:last-child"))
+    == [`12' 0" from stake 1`, "None", `12' 0" from stake 3`, "None"]
+  expect tab.count(css("#sheet .splice")) == 2
+
+  // Horseshoe's rail A goes right from (56, 16), and is 12' 4" long.
+  tab.click("2 Horseshoe")
+  expect tab.texts(css(".pieces .piece"))[..2] == [`2A-1 10' 6"`, `2A-2 2' 0"`]
+  expect tab.texts(css(".pieces tbody td:last-child"))[0] == `10' 6" from stake 1`
+  expect tab.count(css("#sheet .splice[d='M182 19L182 13']")) == 1
+}
+
 test "a printout has the rating and the warnings, and none of the controls" {
   tab = open_tab("/")
   tab.click("3 Keyhole")
@@ -49,6 +64,7 @@ test "the largest hole is printed with every rail and stake" {
   for _ in 4..26 { tab.click("Add a rail") }
   expect tab.is_disabled("Add a rail")
   tab.set_printing(true)
+  expect tab.is_visible(css(".pieces .piece", text: `1Z 2' 2"`))
   expect tab.count(css(".cuts tbody strong")) == 26
     and tab.is_visible(css(".places td", text: "Stake 48"))
 }

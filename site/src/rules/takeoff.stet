@@ -3,9 +3,11 @@ import fields
 import ./arc { Arc }
 import ./handles { Handle, stakes }
 import ./layout { Layout, rail_letter }
+import ./lumber { Lumber }
+import ./pieces { Piece }
 import ./plot { Spot }
 import ./tape
-import ./vector { inches }
+import ./vector { Vector, inches }
 
 pub data Cut {
   rail: Text,
@@ -42,6 +44,38 @@ pub fn cut_list(layout: Layout) -> List<Cut> {
 
 pub fn total_length(layout: Layout) -> Text {
   tape.long(layout.rails.sum(rail => Arc(rail).length()))
+}
+
+// `splices` says where the pieces meet, and `marks` has those places on the plan.
+pub data Makeup { rail: Text, pieces: List<Piece>, splices: Text, marks: List<Mark> }
+pub Makeup is fields.Fields
+
+// `across` is a direction that's square to the rail.
+pub data Mark { place: Vector, across: Vector }
+
+// What each rail is made of, for the hole that's at position `hole`.
+pub fn makeups(hole: Size, layout: Layout, lumber: Lumber) -> List<Makeup> {
+  List.filled_by(layout.rails.size, i => {
+    rail = layout.rails[i]
+    parts = pieces.of_rail(hole, layout, i, lumber)
+    distances = pieces.splices(parts).map(eighths => F64(eighths) / F64(tape.eighths_per_inch))
+    Makeup {
+      rail: rail_letter(i),
+      pieces: parts,
+      splices: if distances.is_empty() {
+        "None"
+      } else {
+        "{distances.map(tape.long).join(", ")} from stake {stake_number(layout, rail.start)}"
+      },
+      marks: distances.map(distance => mark_at(Arc(rail), distance)),
+    }
+  })
+}
+
+fn mark_at(arc: Arc, distance: F64) -> Mark {
+  place = arc.point_at(distance / arc.length())
+  circle = arc.circle else return Mark { place, across: arc.forward.left() }
+  Mark { place, across: (place - circle.center).unit() }
 }
 
 fn stake_number(layout: Layout, spot: Spot) -> Int {

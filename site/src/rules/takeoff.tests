@@ -1,5 +1,6 @@
 import ./green { Green }
 import ./helpers { Tangle, board, read_tape, ten_footer }
+import ./lumber { Supply }
 import ./materials { Materials }
 import ./rail { Rail }
 import ./vector { Vector }
@@ -162,5 +163,37 @@ test "that goes for a rail of each size, facing any way, from nearly flat to hal
         build_from_sheet(layout, try Green.of(layout))
       }
     }
+  }
+}
+
+// The pieces are laid end to end from the rail's first stake.
+fn expect_true_splices(rail: Rail, cut: Cut, makeup: Makeup) {
+  (arc, lengths) = (Arc(rail), makeup.pieces.map(piece => F64(piece.length) / 8.0))
+  expect read_tape(cut.length) is some(length) and length <= lengths.sum()
+  expect makeup.rail == cut.rail and makeup.marks.size == lengths.size - 1
+  expect (makeup.splices == "None") == (lengths.size == 1)
+  (distances, some(stake)) = makeup.splices.cut_text(" from stake ") else return
+  expect stake == cut.stakes.cut_text(" to ").0
+  for i, mark in makeup.marks {
+    laid = lengths[..i + 1].sum()
+    expect read_tape(distances.split_text(", ").list()[i]) == laid and laid < arc.length()
+
+    // On a circle, a length of rail has a string of 2r sin(length / 2r).
+    string = arc.circle.map(it => 2.0 * it.radius * (laid / (2.0 * it.radius)).sin()) else laid
+    expect arc.distance_to(mark.place) < 1e-6
+    expect (mark.place - arc.start).length().is_near(string, 1e-6)
+    expect arc.distance_to(mark.place + mark.across).is_near(1.0, 1e-6)
+  }
+}
+
+test "each splice is given and marked where two pieces meet" (
+  tangle: Tangle,
+  supply: Supply,
+  figures: Lumber,
+) {
+  layout = tangle.layout()
+  (cuts, lumber) = (cut_list(layout), figures.with_supply(layout.materials.bend_limit, supply))
+  for i, makeup in makeups(0, layout, lumber) {
+    expect_true_splices(layout.rails[i], cuts[i], makeup)
   }
 }

@@ -7,7 +7,7 @@
   padding: 1.25rem;
 }
 
-header, .cuts, .offsets { grid-column: 1 / -1; }
+header, .cuts, .pieces, .offsets { grid-column: 1 / -1; }
 header { display: flex; flex-wrap: wrap; justify-content: space-between; align-items: center; gap: 0.5rem; }
 #sheet h2 { font-size: 1.5rem; overflow-wrap: anywhere; }
 h3 { margin: 0; font-size: 1.15rem; break-after: avoid; }
@@ -15,10 +15,15 @@ h3 + p { margin: 0.15rem 0 0.5rem; color: var(--muted-foreground); break-after: 
 
 .drawing { --pole: var(--foreground); width: 100%; }
 .string { stroke: #0284c7; stroke-width: 0.35; stroke-dasharray: 2 1.2; }
+.splice { stroke: var(--foreground); stroke-width: 0.9; }
 .marker circle { fill: white; stroke: #4a2f14; stroke-width: 0.5; }
 .marker text { fill: black; font-size: 3.8px; font-weight: 700; text-anchor: middle; dominant-baseline: central; }
 
 #sheet :global(:is(th, td)) { height: 1.9rem; padding-block: 0.15rem; }
+
+.pieces h4, .pieces p { break-after: avoid; }
+.pieces p { margin: 0 0 0.5rem; color: var(--muted-foreground); }
+.pieces :global(td) { white-space: normal; }
 
 .curve { margin-top: 0.75rem; break-inside: avoid; }
 h4 { margin: 0 0 0.3rem; font: 700 0.9rem var(--font-sans); }
@@ -39,5 +44,5 @@ dd { margin: 0; font-weight: 700; }
   button { display: none; }
   .paper-only { display: grid; gap: 0.4rem; margin-block: 0.4rem; }
   .places { max-width: 22rem; }
-  .places, .cuts, .offsets { margin-top: 1rem; }
+  .places, .cuts, .pieces, .offsets { margin-top: 1rem; }
 }

@@ -5,19 +5,23 @@ import ../rules/arc { Arc }
 import ../rules/handles { stakes }
 import ../rules/layout { Layout }
 import ../rules/survey { putt_count, rating }
-import ../rules/takeoff
+import ../rules/takeoff { Makeup }
 import ../rules/tape
 import ../rules/vector { Vector }
 import ../state/clubhouse
 import ../state/fan
 import ../state/workshop
 import ./paths
+import ./piece_list { PieceList }
 import ./scenery { Cup, Ground, Rails, Tee }
 import ./scorecard { remedy }
 import ./warnings { Warnings }
 
 // This is more rows than a hole can have, so that every one is drawn and printed.
 const one_page = data_table.Query { page_size: 100 }
+
+// A splice's mark goes this many inches to each side of its rail.
+const splice_reach = 3.0
 
 pub action print() {
   skip if running
@@ -28,6 +32,8 @@ pub action print() {
 }
 
 pub view BuildSheet() {
+  live makeups = takeoff.makeups(clubhouse.course.open, workshop.layout, clubhouse.course.lumber)
+
   <section id="sheet" class="panel" aria-label="Build sheet">
     <header>
       <h2>"Build sheet for hole {clubhouse.course.open + 1}, {clubhouse.hole.name}"</h2>
@@ -37,9 +43,10 @@ pub view BuildSheet() {
       <Summary layout={workshop.layout}/>
       <Warnings/>
     </div>
-    <Drawing layout={workshop.layout}/>
+    <Drawing layout={workshop.layout} makeups={@makeups}/>
     <Places layout={workshop.layout}/>
     <CutList layout={workshop.layout}/>
+    <Pieces layout={workshop.layout} makeups={@makeups}/>
     <Offsets layout={workshop.layout}/>
   </section>
 }
@@ -60,18 +67,22 @@ view Summary(layout: Layout) {
   </p>
 }
 
-view Drawing(layout: Layout) {
+view Drawing(layout: Layout, makeups: List<Makeup>) {
   <svg
     class="drawing"
     viewBox={scenery.view_box}
     role="img"
-    aria-label="The plan, with its stakes numbered"
+    aria-label="The plan, with its stakes numbered and its splices marked"
   >
     <Ground/>
     for i, rail in layout.rails key i {
       <path class="string" d={paths.along(Arc(rail.with_bow(0)))}/>
     }
     <Rails layout={layout}/>
+    for i, mark in makeups.flat_map(makeup => makeup.marks) key i {
+      reach = mark.across * splice_reach
+      <path class="splice" d={paths.through([mark.place - reach, mark.place + reach])}/>
+    }
     <Tee spot={layout.tee}/>
     <Cup spot={layout.cup}/>
     for i, spot in stakes(layout) key i {
@@ -125,6 +136,35 @@ view CutList(layout: Layout) {
           "is_unbuildable" => "OK"
           "length" => <strong>{cut.length}</strong>
           else => "{@table.cell_text(cut, field)}"
+        }
+      }
+    </data_table.Table>
+  </div>
+}
+
+view Pieces(layout: Layout, makeups: List<Makeup>) {
+  live lumber = clubhouse.course.lumber
+  live columns = [
+    column("rail", "Rail", sortable: false),
+    column("pieces", "Pieces", sortable: false, has_data: false),
+    column("splices", "Splices", sortable: false),
+  ]
+  live table = data_table.table(makeups, makeup => makeup.rail, @columns, query: one_page)
+
+  <div class="pieces">
+    <h4>"Pieces and splices"</h4>
+    <p>
+      "These are from {@lumber.supply(layout.materials.bend_limit).board_feet}-foot boards."
+      if @lumber.spare_inches > 0 {
+        " Each rail's last piece has {@lumber.spare_inches}\" to spare, as far as its board allows."
+      }
+      " Measure to a splice along the rail. The drawing has a bar across each one."
+    </p>
+    <data_table.Table table={@table} label="Pieces" empty="There's nothing to cut.">
+      view cell(makeup, field) {
+        match field {
+          "pieces" => <PieceList pieces={makeup.pieces}/>
+          else => "{@table.cell_text(makeup, field)}"
         }
       }
     </data_table.Table>
