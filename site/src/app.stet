@@ -5,6 +5,7 @@ import widgets/tooltips { Tooltips }
 import ./state/clubhouse
 import ./views/build_sheet { BuildSheet }
 import ./views/inspector { Inspector }
+import ./views/lumber_order { LumberOrder }
 import ./views/materials_form { MaterialsForm }
 import ./views/plan { Plan }
 import ./views/putt_map { PuttMap }
@@ -38,6 +39,7 @@ view Page() {
           </aside>
         </div>
         <BuildSheet/>
+        <LumberOrder/>
       </main>
     </tabs.Panel>
     <ToastList/>

@@ -1,5 +1,5 @@
 import json
-import test_tabs { BrowserTab, css, role, wait }
+import test_tabs { BrowserTab, css, open_blank_tab, role, wait }
 import ./rules/course { Course }
 
 // The rating, the widest run, the count, the best aim and the best strength.
@@ -44,4 +44,18 @@ pub fn make_ten_footer(tab: BrowserTab) {
   tab.focus("Cup")
   enter(tab, "From left", "172")
   enter(tab, "From top", "90")
+}
+
+// Each stock's name, number of boards, their length and their cost, and then the total.
+pub fn purchases(tab: BrowserTab) -> List<Text> {
+  tab.texts(css(".purchases :is(tbody th, tbody td, .total strong)"))
+}
+
+pub fn board_count(tab: BrowserTab) -> Int { tab.count(css("#order .cut-board")) }
+
+pub fn open_with(course: Course) -> BrowserTab {
+  tab = open_blank_tab()
+  tab.store(:local, "course", json.encode(course))
+  tab.visit("/")
+  tab
 }

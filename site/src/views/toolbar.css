@@ -11,13 +11,16 @@ hgroup :global(svg) { grid-row: span 2; width: 1.7rem; height: 1.7rem; color: va
 h1 { margin: 0; color: white; font-size: 1.3rem; line-height: 1.1; }
 p { margin: 0; color: #b3d1bb; font-size: 0.72rem; line-height: 1.3; }
 
-.tools { display: flex; gap: 0.15rem; margin-inline-start: auto; }
+.to-order { flex: none; margin-inline-start: auto; background: var(--gold); color: var(--deep-green); }
+.tools { display: flex; gap: 0.15rem; }
 
 @media (max-width: 56rem) {
   header { flex-wrap: wrap; gap: 0.1rem; padding-inline: 0.5rem; }
   hgroup { display: flex; gap: 0.35rem; }
   h1 { font-size: 1rem; }
   p { display: none; }
+  .to-order { order: 2; width: 100%; margin-block: 0.15rem; }
+  .tools { margin-inline-start: auto; }
 }
 
 @media print {

@@ -7,6 +7,7 @@ import ../state/workshop
 import ./build_sheet
 import ./holes { Holes }
 import ./inspector { remove_selected_rail }
+import ./lumber_order
 
 type Shortcut = undo | redo | let_go | remove_rail
 
@@ -39,6 +40,9 @@ pub view Toolbar() {
       <p>"See what drops before you cut the lumber"</p>
     </hgroup>
     <Holes/>
+    <button class="small to-order" on.click={lumber_order.go_to()}>
+      <Icon name={icons.clipboard_list}/>"Lumber order"
+    </button>
     <div class="tools">
       <Tool label="Undo" disabled={not clubhouse.can_undo} on.click={clubhouse.step_back()}>
         <Icon name={icons.undo_2}/>

@@ -1,15 +1,19 @@
 // What has to be put right before the hole is built.
-import ../rules/layout { rail_letter }
+import ../rules/layout { Layout, rail_letter }
 import ../state/workshop
 
-pub view Warnings() {
-  live letters = workshop.layout.unbuildable().map(rail_letter)
-  live limit = workshop.layout.materials.bend_limit
+// Says which rails are unbuildable, if any are.
+pub fn too_tight(layout: Layout) -> Text? {
+  letters = layout.unbuildable().map(rail_letter)
+  if letters.is_empty() { return none }
+  subject = if letters is [only] { "Rail {only} is" } else { "Rails {letters.join(", ")} are" }
+  "{subject} bent tighter than a {layout.materials.bend_limit}-inch radius."
+}
 
-  if not @letters.is_empty() {
-    subject = if @letters is [only] { "Rail {only} is" } else { "Rails {@letters.join(", ")} are" }
+pub view Warnings() {
+  if too_tight(workshop.layout) is some(rails) {
     <div class="notice unbuildable" role="status">
-      <p><strong>"Unbuildable."</strong> " {subject} bent tighter than a {@limit}-inch radius."</p>
+      <p><strong>"Unbuildable."</strong> " {rails}"</p>
       <button class="small" on.click={workshop.set_layout(workshop.layout.eased())}>
         "Ease to fit"
       </button>

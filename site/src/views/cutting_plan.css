@@ -1,0 +1,29 @@
+.cutting { margin-top: 1.25rem; }
+p { margin: 0; color: var(--muted-foreground); break-after: avoid; }
+h4 { margin: 1rem 0 0.3rem; font: 700 1rem var(--font-sans); break-after: avoid; }
+ol { margin: 0; padding: 0; list-style: none; }
+
+.cut-board { margin: 0; padding: 0.4rem 0; break-inside: avoid; }
+.caption span { margin-inline-start: 0.5rem; color: var(--muted-foreground); }
+
+/* The pieces are told from the offcut by their borders, since a printer leaves out backgrounds. */
+.plank {
+  display: flex;
+  height: 1.4rem;
+  margin-block: 0.15rem;
+  outline: 1px dashed var(--muted-foreground);
+  outline-offset: -1px;
+}
+.plank span {
+  position: relative;
+  flex: none;
+  box-sizing: border-box;
+  border: 1px solid #4a2f14;
+  background: #e6b877;
+  color: black;
+  font-size: 0.72rem;
+  line-height: calc(1.4rem - 2px);
+  text-align: center;
+  white-space: nowrap;
+}
+.plank span::after { content: attr(data-label); }

@@ -1,0 +1,95 @@
+// What to buy for the whole course, and how to cut it.
+import fields
+import extra/data_table { column }
+import ../rules/course { Hole }
+import ../rules/layout { Layout }
+import ../rules/order { Batch, dollars }
+import ../rules/reach
+import ../state/clubhouse
+import ./cutting_plan { CuttingPlan, stock_name }
+import ./scorecard { remedy }
+import ./warnings { too_tight }
+
+// These are the course's own holes and not a drag's draft, so a drag has nothing here to redo until
+// it's let go. They're apart from the course so that opening a hole has nothing to redo either.
+live holes = clubhouse.course.holes
+live lumber = clubhouse.course.lumber
+live batches = order.batches(@holes, @lumber)
+
+pub fn go_to() {
+  Window.scroll_to("order")
+  Window.focus("order")
+}
+
+pub view LumberOrder() {
+  <section id="order" class="panel" aria-label="Lumber order" tabindex="-1">
+    <header><h2>"Lumber order"</h2></header>
+    <div class="faults" role="status">
+      for i, hole in @holes key i {
+        if hole.is_ticked { <Faults number={i + 1} hole={hole}/> }
+      }
+    </div>
+    <div class="result">
+      if @batches.is_empty() {
+        <p class="empty">"There's nothing to buy."</p>
+      } else {
+        <Purchases batches={@batches}/>
+        <CuttingPlan batches={@batches} kerf={@lumber.kerf_eighths}/>
+      }
+    </div>
+  </section>
+}
+
+view Faults(number: Int, hole: Hole) {
+  live faults = faults_of(hole.layout)
+
+  if not @faults.is_empty() {
+    <p class="fault">
+      <strong>"Hole {number}, {hole.name}."</strong> " {@faults.join(" ")} It's still counted."
+    </p>
+  }
+}
+
+fn faults_of(layout: Layout) -> List<Text> {
+  var faults = List<Text>()
+  if too_tight(layout) is some(rails) { faults.push("Unbuildable. {rails}") }
+  if layout.obstruction() is some(reason) { faults.push("Not playable. {remedy(reason)}") }
+  if reach.is_shut_off(layout) { faults.push("The cup is shut off.") }
+  faults
+}
+
+data Purchase { stock: Text, boards: Text, length: Text, cost: Text }
+Purchase is fields.Fields
+
+fn Purchase.new(batch: Batch) -> Purchase {
+  Purchase {
+    stock: stock_name(batch.stock),
+    boards: batch.boards.size.with_commas(),
+    length: "{batch.supply.board_feet} ft",
+    cost: dollars(batch.cost()),
+  }
+}
+
+view Purchases(batches: List<Batch>) {
+  live columns = [
+    column("stock", "Stock", sortable: false),
+    column("boards", "Boards", sortable: false, numeric: true),
+    column("length", "Length", sortable: false, numeric: true),
+    column("cost", "Cost", sortable: false, numeric: true),
+  ]
+  live table = data_table.table(batches.map(Purchase.new), row => row.stock, @columns)
+  live board_count = batches.sum(batch => batch.boards.size)
+  live piece_count = batches.sum(batch => batch.boards.sum(board => board.pieces.size))
+
+  <div class="purchases">
+    <h3>"What to buy"</h3>
+    <data_table.Table table={@table} label="What to buy" cards={false}/>
+    <p class="total">
+      <span>
+        "Total: {@board_count.with_noun("board", "boards")}, for {@piece_count.with_noun("piece", "pieces")}"
+      </span>
+      " "
+      <strong>{dollars(order.total(batches))}</strong>
+    </p>
+  </div>
+}
