@@ -1,5 +1,5 @@
-import test_tabs { BrowserTab, css, open_tab }
-import ./page_helpers { drag, open_with, purchases }
+import test_tabs { BrowserTab, css, open_tab, wait }
+import ./page_helpers { board_count, drag, enter, from_menu, open_with, purchases, score }
 import ./rules/course { Course, Hole }
 import ./rules/helpers { board, ten_footer }
 import ./rules/lumber { Lumber, Supply }
@@ -97,4 +97,134 @@ test "a button at the top of a phone's screen goes to the order" {
   expect tab.bounding_box(css(".to-order")).y < 150.0
   tab.click("Lumber order")
   expect tab.bounding_box(css("#order")).y.abs() < 20.0 and tab.is_focused(css("#order"))
+}
+
+test "the board length and the price decide the order, and change no count of putts" {
+  set_time_limit(120s)
+  tab = open_tab("/")
+  enter(tab, "Price per board", "14.99")
+  expect purchases(tab) == ["Tightest bend 24 in", "16", "12 ft", "$239.84", "$239.84"]
+  for (feet, count) in [("8", "24"), ("16", "13"), ("20", "11")] {
+    enter(tab, "Board length", feet)
+    expect purchases(tab)[1..3] == [count, "{feet} ft"] and score(tab)[2] == "336 of 36,000"
+  }
+}
+
+test "the build sheet follows the board length" {
+  tab = open_tab("/")
+  enter(tab, "Board length", "8")
+  expect tab.texts(css(".pieces .piece"))[..4]
+    == [`1A-1 8' 0"`, `1A-2 8' 0"`, `1A-3 7' 7⅝"`, `1B 8' 0"`]
+  expect tab.texts(css(".pieces tbody td:last-child"))[..2]
+    == [`8' 0", 16' 0" from stake 1`, "None"]
+  expect tab.texts(css(".cuts tbody strong"))[..2] == [`23' 5⅝"`, `7' 10⅝"`]
+}
+
+test "two pieces fill a board exactly, unless there's a kerf" {
+  set_time_limit(120s)
+  tab = open_tab("/")
+  from_menu(tab, "New hole", "Plain lane")
+  for hole in ["Hole 1, Rainbow", "Hole 2, Horseshoe", "Hole 3, Keyhole"] { tab.click(hole) }
+  for (field, text) in [("Board length", "10"), ("Spare", "0"), ("Saw kerf", "0")] {
+    enter(tab, field, text)
+  }
+
+  expect board_count(tab) == 5 and board_with(tab, "4B") == ["No offcut", `4B 5' 0"`, `4D 5' 0"`]
+  enter(tab, "Saw kerf", "0.125")
+  expect board_count(tab) == 6
+  enter(tab, "Board length", "18")
+  enter(tab, "Spare", "2")
+  expect board_count(tab) == 3
+  expect tab.texts(css("#order .piece")).sorted()[..2] == [`4A 18' 0"`, `4B 5' 2"`]
+}
+
+test "each stock has its own figures, which are remembered while no hole uses it" {
+  set_time_limit(120s)
+  tab = open_tab("/")
+  enter(tab, "Price per board", "14.99")
+  tab.click("2 Horseshoe")
+  enter(tab, "Tightest bend", "12")
+  stiff: List<Text> = ["Tightest bend 24 in", "10", "12 ft", "$149.90"]
+  expect purchases(tab) == ["Tightest bend 12 in", "6", "12 ft", "$0.00"] + stiff + ["$149.90"]
+  enter(tab, css("[data-stock='12'] [aria-label='Board length']"), "16")
+  enter(tab, css("[data-stock='12'] [aria-label='Price per board']"), "21.50")
+  both = ["Tightest bend 12 in", "5", "16 ft", "$107.50"] + stiff + ["$257.40"]
+  expect purchases(tab) == both
+  enter(tab, "Tightest bend", "24")
+  expect purchases(tab) == ["Tightest bend 24 in", "16", "12 ft", "$239.84", "$239.84"]
+  tab.reload()
+  enter(tab, "Tightest bend", "12")
+  expect purchases(tab) == both
+
+  // A draft's stock isn't bought, but its sheet still goes by its figures.
+  tab.click("Hole 2, Horseshoe")
+  enter(tab, css("[data-stock='12'] [aria-label='Board length']"), "12")
+  expect purchases(tab) == stiff + ["$149.90"]
+  expect tab.texts(css(".pieces .piece"))[0] == `2A-1 10' 6"`
+}
+
+test "a tick stays with its hole, and Undo brings it back" {
+  set_time_limit(120s)
+  tab = open_tab("/")
+  tab.click("Hole 3, Keyhole")
+  expect board_count(tab) == 11 and faults(tab).is_empty()
+  tab.click("2 Horseshoe")
+  from_menu(tab, "This hole", "Delete this hole")
+  expect not tab.is_checked("Hole 2, Keyhole") and board_count(tab) == 5
+  expect not tab.is_visible("There's nothing to buy.")
+  tab.click("Hole 1, Rainbow")
+  tab.click("1 Rainbow")
+  expect tab.is_visible("There's nothing to buy.") and purchases(tab).is_empty()
+  expect board_count(tab) == 0 and tab.is_visible(`12' 0" from stake 1`)
+  for _ in 0..3 { tab.click("Undo") }
+  expect board_count(tab) == 16 and faults(tab) == [keyhole] and tab.is_disabled("Undo")
+}
+
+test "a copy of an unticked hole is ticked, and Ctrl+Z works from a tick box" {
+  tab = open_tab("/")
+  tab.click("Hole 1, Rainbow")
+  from_menu(tab, "New hole", "A copy of this hole")
+  expect tab.is_checked("Hole 4, Rainbow") and not tab.is_checked("Hole 1, Rainbow")
+  tab.click("Hole 4, Rainbow")
+  tab.press("ctrl+z")
+  expect tab.is_checked("Hole 4, Rainbow")
+}
+
+test "each figure is one step of Undo, which leaves the same hole open" {
+  set_time_limit(120s)
+  tab = open_tab("/")
+  changes = [
+    ("Board length", "12", "4"), ("Price per board", "0.00", "999.99"),
+    ("Saw kerf", "0.125", "0.5"), ("Spare", "2", "6"),
+  ]
+  for (field, _, next) in changes { enter(tab, field, next) }
+  tab.click("2 Horseshoe")
+  for (field, first, next) in changes.reversed() {
+    expect tab.value(field) == next
+    tab.click("Undo")
+    expect tab.value(field) == first and tab.is_visible("Build sheet for hole 2, Horseshoe")
+  }
+
+  expect tab.is_disabled("Undo")
+}
+
+test "a figure that isn't allowed is refused with its range" {
+  set_time_limit(120s)
+  tab = open_tab("/")
+  for (field, text, allowed) in [
+    ("Board length", "25", "Enter from 4 to 24 whole feet."),
+    ("Board length", "10.5", "Enter from 4 to 24 whole feet."),
+    ("Price per board", "1000", "Enter from $0 to $999.99, in whole cents."),
+    ("Saw kerf", "0.1", "Enter from 0 to ½ inch in eighths: 0, 0.125, 0.25, 0.375 or 0.5."),
+    ("Spare", "7", "Enter from 0 to 6 whole inches."),
+    ("Spare", "", "Enter from 0 to 6 whole inches."),
+  ] {
+    before = tab.value(field)
+    expect not tab.is_visible("{field}: {allowed}")
+    enter(tab, field, text)
+    expect tab.is_visible("{field}: {allowed}") and tab.value(field) == before
+    wait(10s)
+  }
+
+  expect board_count(tab) == 16 and tab.is_disabled("Undo")
 }

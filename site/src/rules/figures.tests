@@ -1,3 +1,4 @@
+import ./lumber { BoardFeet, KerfEighths, Price, SpareInches, Usd }
 import ./materials { CarpetRoll, CurveLoss, Rebound, Tenths }
 import ./rail { BendLimit }
 
@@ -11,6 +12,20 @@ test "a material's field takes just what a hole can keep" {
   }
 }
 
+test "the order's fields take just what a course can keep" {
+  for n in -50..=50 {
+    expect Figure.board_length.read("{n}") == BoardFeet.of(n).map(it => F64(it))
+    expect Figure.spare.read("{n}") == SpareInches.of(n).map(it => F64(it))
+    expect Figure.kerf.read("{F64(n) / 8.0}") == KerfEighths.of(n).map(it => F64(it) / 8.0)
+  }
+
+  for cents in -100..=100_100 {
+    price = Usd.units(cents)
+    expect Figure.price.read("{price}") == Price.of(price).map(_ => F64(cents) / 100.0)
+  }
+}
+
+expect Figure.kerf.read("0.1") is none and Figure.price.read("14.995") is none
 expect Figure.rebound.read("55.5") is none and Figure.carpet_roll.read("5.55") is none
 expect Figure.from_left.read("60.125") == 60.125
 expect Figure.all.all(figure => ["", "NaN", "inf", "ten"].all(text => figure.read(text) is none))

@@ -1,7 +1,7 @@
 #order {
   --background: var(--card);
   display: grid;
-  grid-template-columns: minmax(0, 1fr);
+  grid-template-columns: 21rem minmax(0, 1fr);
   align-items: start;
   gap: 1rem 2rem;
   margin-top: 0.75rem;
@@ -31,7 +31,7 @@ header { display: flex; flex-wrap: wrap; justify-content: space-between; align-i
 .total { display: flex; justify-content: space-between; gap: 1rem; margin: 0.5rem 0 0; font-weight: 700; }
 
 @media (max-width: 56rem) {
-  #order { padding: 0.75rem; }
+  #order { grid-template-columns: minmax(0, 1fr); padding: 0.75rem; }
 }
 
 @media print {

@@ -7,6 +7,7 @@ import ../rules/order { Batch, dollars }
 import ../rules/reach
 import ../state/clubhouse
 import ./cutting_plan { CuttingPlan, stock_name }
+import ./order_form { OrderForm }
 import ./scorecard { remedy }
 import ./warnings { too_tight }
 
@@ -29,6 +30,7 @@ pub view LumberOrder() {
         if hole.is_ticked { <Faults number={i + 1} hole={hole}/> }
       }
     </div>
+    <OrderForm/>
     <div class="result">
       if @batches.is_empty() {
         <p class="empty">"There's nothing to buy."</p>
