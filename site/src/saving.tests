@@ -2,7 +2,7 @@ import codec
 import json
 import random
 import test_tabs { BrowserTab, css, open_blank_tab, open_tab, role, wait }
-import ./page_helpers { from_menu, is_at, saved_course }
+import ./page_helpers { board_count, enter, from_menu, is_at, purchases, saved_course }
 import ./rules/course { Course, Hole }
 import ./rules/plot { Spot }
 
@@ -144,6 +144,66 @@ test "a change gives way to a save that this tab slept through, and isn't said t
   expect not tab.is_visible("Rainbow was deleted. Undo brings it back.")
 }
 
+test "ticks and figures go between tabs as holes do" {
+  set_time_limit(120s)
+  (first, second) = (open_tab("/"), open_tab("/"))
+  enter(second, "Board length", "16")
+  wait(1s)
+  first.click("2 Horseshoe")
+  for _ in 0..2 {
+    for tab in [first, second] {
+      expect board_count(tab) == 13 and not tab.is_visible(dropped)
+      tab.reload()
+    }
+  }
+
+  first.set_storage_full(true)
+  enter(first, "Spare", "0")
+  first.set_storage_full(false)
+  expect first.value("Spare") == "0"
+  second.click("Hole 3, Keyhole")
+  wait(1s)
+  expect first.is_visible(dropped) and first.is_disabled("Undo")
+  expect first.value("Spare") == "2" and not first.is_checked("Hole 3, Keyhole")
+}
+
+test "a figure that this tab slept through isn't saved over, whatever it does next" {
+  tab = open_tab("/")
+  var theirs = Course.sample()
+  theirs.lumber.spare_inches = 5
+  tab.store(:local, "course", json.encode(theirs), is_heard: false)
+  (target, is_change) = each(("2 Horseshoe", false), ("Hole 3, Keyhole", true))
+  tab.click(target)
+  expect (try saved_course(tab)).has_same_work(theirs) and tab.is_visible(dropped) == is_change
+  expect tab.value("Spare") == "5" and tab.is_checked("Hole 3, Keyhole")
+}
+
+// The page saved this before it had a lumber order. It's the sample, with Rainbow's tee moved.
+const old_course: [u8] = embed "old_course.json"
+
+test "an earlier course opens with every hole ticked, and a link carries nothing of the order" {
+  set_time_limit(120s)
+  tab = open_blank_tab()
+  tab.store(:local, "course", old_course.utf8_lossy())
+  tab.visit("/")
+  expect tab.count(css("[data-kind]")) == 0 and is_at(tab, "Tee", 53.0, 90.0)
+  expect tab.count(css(".ticks :checked")) == 3 and board_count(tab) == 16
+
+  tab.click("Hole 3, Keyhole")
+  enter(tab, "Board length", "16")
+  tab.click("3 Keyhole")
+  tab.click("Copy a link to this hole")
+  copied = try tab.copied()
+  link = "/#{try copied.cut('#').1}"
+  tab.visit(link)
+  expect tab.count(role(:tab)) == 3 and not tab.is_checked("Hole 3, Keyhole")
+  expect tab.count(css(".ticks :checked")) == 2
+
+  fresh = open_tab(link, browser: "fresh")
+  expect purchases(fresh)[1..3] == ["16", "12 ft"]
+  expect fresh.is_visible("Build sheet for hole 3, Keyhole")
+}
+
 // Saves a move of one hole's cup to the right, as a third tab would.
 fn move_cup_elsewhere(tab: BrowserTab, hole: Int, is_heard: Bool) {
   var course = saved_course(tab) else return
@@ -151,29 +211,43 @@ fn move_cup_elsewhere(tab: BrowserTab, hole: Int, is_heard: Bool) {
   tab.store(:local, "course", json.encode(course), is_heard: is_heard)
 }
 
-// In these sessions, tees and cups only ever go right. So one that's further left has lost a move.
+// In these sessions, tees and cups only ever go right, and the price only goes up. So one that's
+// further left, or lower, has lost a change.
 fn has_work_of(course: Course, earlier: Course) -> Bool {
+  if course.lumber.supply(24).price < earlier.lumber.supply(24).price { return false }
   earlier.holes.size.all_below(i => {
     (now, then) = (course.holes[i].layout, earlier.holes[i].layout)
     now.tee.x >= then.tee.x and now.cup.x >= then.cup.x
   })
 }
 
-type Step = move | open | undo_and_redo | fill_or_empty | third_tab | unheard_tab | garble | reload
+type Step =
+  | move
+  | raise_price
+  | open
+  | undo_and_redo
+  | fill_or_empty
+  | third_tab
+  | unheard_tab
+  | garble
+  | reload
 
-const steps: List<Step> = Step.all + [:move, :move, :move, :open, :open, :open, :fill_or_empty]
+const steps: List<Step> =
+  Step.all + [:move, :move, :move, :raise_price, :open, :open, :open, :fill_or_empty]
 
 test "no saved work is lost, in long sessions of two tabs, failed saves and missed ones" {
   set_time_limit(240s)
   var dice = random.new(each(1..=4)), is_full = false
   tabs = [open_tab("/"), open_tab("/")]
   tabs[0].press_in("Tee", "right")
-  for _ in 0..40 {
+  for _ in 0..46 {
     wait(1s)
     (tab, step, hole) = (tabs[dice.below(2)], steps[dice.below(steps.size)], dice.below(3))
     before = saved_course(tab)
     match step {
       :move => tab.press_in("Tee", "shift+right")
+      :raise_price =>
+        enter(tab, "Price per board", "{1.0 + try tab.value("Price per board").to_float()}")
       :open => tab.click(tab.texts(role(:tab))[hole])
       :undo_and_redo => for key in ["ctrl+z", "ctrl+shift+z"] { tab.press_in("Tee", key) }
       :fill_or_empty => {
@@ -188,7 +262,7 @@ test "no saved work is lost, in long sessions of two tabs, failed saves and miss
     wait(1s)
     if before is some(earlier) and step is not :garble {
       expect has_work_of(try saved_course(tab), earlier)
-    } else if step is not (:move | :undo_and_redo) {
+    } else if step is not (:move | :raise_price | :undo_and_redo) {
       expect tab.stored(:local, "course") == "from a later version"
     }
 
@@ -196,6 +270,8 @@ test "no saved work is lost, in long sessions of two tabs, failed saves and miss
     if step is :move and not is_full {
       Spot { x, y } = (try saved_course(tab)).open_hole().layout.tee
       expect is_at(tab, "Tee", F64(x) / 4.0, F64(y) / 4.0)
+    } else if step is :raise_price and not is_full {
+      expect tab.value("Price per board") == "{(try saved_course(tab)).lumber.supply(24).price}"
     }
   }
 }
