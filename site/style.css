@@ -37,4 +37,5 @@ html, body { background: var(--desk); }
 
 @media print {
   html, body { background: white; }
+  .screen-only { display: none !important; }
 }

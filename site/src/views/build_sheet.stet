@@ -1,4 +1,4 @@
-// What the builders take to the site. It's all that goes on paper.
+// What the builders take to the site. It's printed by itself.
 import icons { Icon }
 import extra/data_table { column }
 import ../rules/arc { Arc }
@@ -10,6 +10,7 @@ import ../rules/tape
 import ../rules/vector { Vector }
 import ../state/clubhouse
 import ../state/fan
+import ../state/paper
 import ../state/workshop
 import ./paths
 import ./piece_list { PieceList }
@@ -27,6 +28,7 @@ pub action print() {
   skip if running
 
   await until not fan.is_stale
+  paper.choose_sheet()
   await next_draw()
   Window.print()
 }
@@ -34,7 +36,7 @@ pub action print() {
 pub view BuildSheet() {
   live makeups = takeoff.makeups(clubhouse.course.open, workshop.layout, clubhouse.course.lumber)
 
-  <section id="sheet" class="panel" aria-label="Build sheet">
+  <section id="sheet" class="panel" class.screen-only={paper.has_order} aria-label="Build sheet">
     <header>
       <h2>"Build sheet for hole {clubhouse.course.open + 1}, {clubhouse.hole.name}"</h2>
       <button on.click={print()}><Icon name={icons.printer}/>"Print this sheet"</button>

@@ -27,3 +27,7 @@ ol { margin: 0; padding: 0; list-style: none; }
   white-space: nowrap;
 }
 .plank span::after { content: attr(data-label); }
+
+@media print {
+  .plank span { border: 1.5px solid black; background: none; }
+}

@@ -30,10 +30,14 @@ header { display: flex; flex-wrap: wrap; justify-content: space-between; align-i
 .purchases :global(:is(th, td)) { height: 1.9rem; padding-block: 0.15rem; white-space: normal; }
 .total { display: flex; justify-content: space-between; gap: 1rem; margin: 0.5rem 0 0; font-weight: 700; }
 
+.paper-only { display: none; }
+
 @media (max-width: 56rem) {
   #order { grid-template-columns: minmax(0, 1fr); padding: 0.75rem; }
 }
 
 @media print {
-  #order { display: none; }
+  #order { --foreground: black; --muted-foreground: black; display: block; margin: 0; padding: 0; border: 0; color: black; }
+  .paper-only { display: block; margin-block: 0.5rem; overflow-wrap: anywhere; }
+  .fault { margin-top: 0.4rem; border-color: black; background: none; }
 }

@@ -1,11 +1,13 @@
 // What to buy for the whole course, and how to cut it.
 import fields
+import icons { Icon }
 import extra/data_table { column }
 import ../rules/course { Hole }
 import ../rules/layout { Layout }
 import ../rules/order { Batch, dollars }
 import ../rules/reach
 import ../state/clubhouse
+import ../state/paper
 import ./cutting_plan { CuttingPlan, stock_name }
 import ./order_form { OrderForm }
 import ./scorecard { remedy }
@@ -23,8 +25,13 @@ pub fn go_to() {
 }
 
 pub view LumberOrder() {
-  <section id="order" class="panel" aria-label="Lumber order" tabindex="-1">
-    <header><h2>"Lumber order"</h2></header>
+  <section id="order" class="panel" class.screen-only={not paper.has_order} aria-label="Lumber order" tabindex="-1">
+    <header>
+      <h2>"Lumber order"</h2>
+      <button class="screen-only" on.click={paper.print_order()}>
+        <Icon name={icons.printer}/>"Print the order"
+      </button>
+    </header>
     <div class="faults" role="status">
       for i, hole in @holes key i {
         if hole.is_ticked { <Faults number={i + 1} hole={hole}/> }
@@ -35,11 +42,22 @@ pub view LumberOrder() {
       if @batches.is_empty() {
         <p class="empty">"There's nothing to buy."</p>
       } else {
+        <Summary/>
         <Purchases batches={@batches}/>
         <CuttingPlan batches={@batches} kerf={@lumber.kerf_eighths}/>
       }
     </div>
   </section>
+}
+
+// On paper, this stands in for the form.
+view Summary() {
+  live ticked = List.filled_by(@holes.size, i => i).filter(i => @holes[i].is_ticked)
+
+  <p class="paper-only">
+    "Holes: {@ticked.map(i => "{i + 1} {@holes[i].name}").join(", ")}."
+    " Spare: {@lumber.spare_inches}\" on each rail, as far as its board allows."
+  </p>
 }
 
 view Faults(number: Int, hole: Hole) {

@@ -14,7 +14,7 @@ live now = clubhouse.course.lumber
 fn use(lumber: Lumber) { clubhouse.set_course(Course { ..clubhouse.course, lumber }) }
 
 pub view OrderForm() {
-  <div class="order-form">
+  <div class="order-form screen-only">
     <fieldset class="ticks">
       <legend>"Holes to buy for"</legend>
       for i, hole in clubhouse.course.holes key i {
