@@ -15,8 +15,10 @@
 
 html, body { background: var(--desk); }
 
-/* On a narrow screen, the notice of a failed save would cover a toast. */
-:root:has(#notices button) .toasts { --toasts-inset: auto 1rem 5.5rem auto; }
+/* On a narrow screen, the notice of a failed save would cover a toast. If the :has() rule
+   named the toasts, Chromium would restyle every board of the order at each change. */
+:root:has(#notices button) { --toasts-bottom: 5.5rem; }
+.toasts { --toasts-inset: auto 1rem var(--toasts-bottom, 1rem) auto; }
 
 .panel {
   padding: 0.75rem 1rem;

@@ -228,3 +228,28 @@ test "a figure that isn't allowed is refused with its range" {
 
   expect board_count(tab) == 16 and tab.is_disabled("Undo")
 }
+
+// Each hole is of its own stock, and has 26 rails of nearly 33 feet, which take nine boards each.
+fn largest_course() -> Course {
+  var course = Course { holes: [Hole(:lane)], open: 0 }
+  course.holes = List.filled_by(18, i => {
+    var layout = ten_footer(List.filled(26, board(0, 140, 288, 140, bow: 115)))
+    layout.materials.bend_limit = 1 + i
+    Hole { name: "W".repeat(40), layout }
+  })
+
+  for stock in 1..=18 {
+    course.lumber = course.lumber.with_supply(stock, Supply { board_feet: 4, price: 999.99 })
+  }
+
+  course
+}
+
+test "18 full holes in the shortest boards are all ordered, and fit a phone" {
+  set_time_limit(240s)
+  tab = open_with(largest_course())
+  tab.resize(360, 740)
+  expect board_count(tab) == 18 * 26 * 9 and purchases(tab).size == 18 * 4 + 1
+  expect purchases(tab).last() == "$4,211,957.88"
+  expect not tab.overflows_horizontally(css("html"))
+}

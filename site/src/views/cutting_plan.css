@@ -3,6 +3,11 @@ p { margin: 0; color: var(--muted-foreground); break-after: avoid; }
 h4 { margin: 1rem 0 0.3rem; font: 700 1rem var(--font-sans); break-after: avoid; }
 ol { margin: 0; padding: 0; list-style: none; }
 
+/* There may be thousands of boards, and they'd otherwise slow each frame of a drag. */
+@media screen {
+  ol { contain: content; }
+}
+
 .cut-board { margin: 0; padding: 0.4rem 0; break-inside: avoid; }
 .caption span { margin-inline-start: 0.5rem; color: var(--muted-foreground); }
 
@@ -11,11 +16,8 @@ ol { margin: 0; padding: 0; list-style: none; }
   display: flex;
   height: 1.4rem;
   margin-block: 0.15rem;
-  outline: 1px dashed var(--muted-foreground);
-  outline-offset: -1px;
 }
 .plank span {
-  position: relative;
   flex: none;
   box-sizing: border-box;
   border: 1px solid #4a2f14;
@@ -26,6 +28,7 @@ ol { margin: 0; padding: 0; list-style: none; }
   text-align: center;
   white-space: nowrap;
 }
+.plank .offcut { flex: none; box-sizing: border-box; border: 1px dashed var(--muted-foreground); border-inline-start: 0; }
 .plank span::after { content: attr(data-label); }
 
 @media print {
