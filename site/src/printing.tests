@@ -111,3 +111,14 @@ test "once the volunteer is back on the page, the browser's own Print gives the 
   tab.set_printing(true)
   expect tab.is_visible(css("#sheet")) and not tab.is_visible(css("#order"))
 }
+
+test "on a phone, a rail's many pieces stay in its own row of the sheet" {
+  set_time_limit(120s)
+  tab = open_tab("/")
+  enter(tab, "Board length", "4")
+  tab.resize(360, 740)
+  row = tab.bounding_box(css(".pieces tbody tr:first-of-type"))
+  last = tab.bounding_box(css(".pieces .piece", text: `1A-6 3' 7⅝"`))
+  expect last.y + last.height <= row.y + row.height
+  expect not tab.overflows_horizontally(css("html"))
+}

@@ -24,6 +24,7 @@ h3 + p { margin: 0.15rem 0 0.5rem; color: var(--muted-foreground); break-after: 
 .pieces h4, .pieces p { break-after: avoid; }
 .pieces p { margin: 0 0 0.5rem; color: var(--muted-foreground); }
 .pieces :global(td) { white-space: normal; }
+.distance { white-space: nowrap; }
 
 .curve { margin-top: 0.75rem; break-inside: avoid; }
 h4 { margin: 0 0 0.3rem; font: 700 0.9rem var(--font-sans); }

@@ -162,10 +162,14 @@ view Pieces(layout: Layout, makeups: List<Makeup>) {
       }
       " Measure to a splice along the rail. The drawing has a bar across each one."
     </p>
-    <data_table.Table table={@table} label="Pieces" empty="There's nothing to cut.">
+    <data_table.Table table={@table} label="Pieces" empty="There's nothing to cut." cards={false}>
       view cell(makeup, field) {
         match field {
           "pieces" => <PieceList pieces={makeup.pieces}/>
+          "splices" => for i, distance in makeup.splices.split_text(", ").list() key i {
+            if i > 0 { ", " }
+            <span class="distance">{distance}</span>
+          }
           else => "{@table.cell_text(makeup, field)}"
         }
       }
