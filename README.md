@@ -110,17 +110,30 @@ play until it's six inches off the plot, so it can go round a rail that ends at 
 but the last are whole boards. Spare goes on the last, as far as a board allows. If a spliced rail's
 last piece is then under 2 feet, it becomes 2 feet, and the one before gives up the difference.
 
+- *Proved:* All of that, and that no piece is longer than a board.
+- *Only tested:* That the length it starts from is the one that's printed. So are the labels, and
+  where the build sheet gives and marks each splice.
+
 **A crew that buys and cuts just what the order says has every ticked rail at full length.** Each
 piece is cut once, from its own stock, and no board is asked for more than it has. Holes with the
 same Tightest bend are of one stock. One kerf is lost between neighboring pieces, and the offcut is
 what's left after one more. The plan takes the longest piece first, and cuts each from the first
 board that has room, so the order of holes and rails doesn't change how many boards it takes.
 
+- *Proved:* The pieces of every ticked rail add up to at least its cut length. Each is on just one
+  board, which is of its hole's stock, and nothing else is cut. Every board has a piece, has room
+  for its pieces and the kerfs between them, and has the right offcut. The stocks are in order of
+  their tightest bend, each with its own length and price.
+- *Only tested:* That the plan takes no more boards than that carpenter's way, in any order of holes
+  and rails. So are the costs, and which holes are named at the top.
+
 **Work on one hole leaves the others alone.**
 
-- *Proved:* Changing, adding or deleting a hole keeps every other, in order. When a course takes
-  another tab's holes, its open hole stays open, if it's unchanged or is the only one that changed.
-- *Only tested:* That Undo and Redo open the hole that they change.
+- *Proved:* Changing, ticking, adding or deleting a hole keeps every other, in order and with its
+  tick, and keeps the order's figures. A new hole is ticked. When a course takes another tab's
+  holes, its open hole stays open, if it's unchanged or is the only one that changed.
+- *Only tested:* That Undo and Redo open the hole that they change, if only by its tick, and that
+  they leave the same one open when they change one of the order's figures.
 
 **What's been saved wins,** so opening a hole never loses it. If another tab has changed the holes,
 their ticks or the order's figures, this one takes them before it saves anything. It drops any
@@ -157,6 +170,11 @@ plan.
   and is named at the top of the order.
 - A stock's Board length (4 to 24 feet) and Price per board (up to $999.99) are remembered while no
   hole uses it. The course has one Saw kerf (up to ½ inch) and one Spare (up to 6 inches).
+- A stock that only unticked holes use isn't in the order, but still has its fields, since their
+  build sheets go by its Board length.
+- The order follows a drag when it's let go. Its boards are numbered straight through the stocks.
+  The plan isn't always the one with the fewest boards.
+- The browser's own Print gives the build sheet, except straight after "Print the order".
 - Splitting a rail rounds its halves to quarter inches, which can change the count, and can leave
   one a hair off the plot.
 - Hits in a row on one rail are called one bank, however sharp they are.
@@ -167,11 +185,13 @@ plan.
 ## The code
 
 - site/src/rules has the geometry, the physics and the claims, with no vars or views. Begin with
-  route.stet and survey.stet. The longer proofs are in its proofs folder, and referee.tests has a
-  plain model of the physics, which has to stay apart from the code that it judges.
+  route.stet and survey.stet, or with order.stet for the lumber. The longer proofs are in its proofs
+  folder, and referee.tests has a plain model of the physics, which has to stay apart from the code
+  that it judges.
 - site/src/state has what the page remembers, and site/src/views has what it shows.
 - The page tests are in site/src.
 
 It uses Stet's look, icons, tabs, menus, dialog, toasts, tooltips, shortcuts, data_table, zoomable
 and undo. It leaves out panes, since the plan has a fixed shape and the page scrolls. A curve's
-offsets aren't a data_table, since they're one row of pairs that has to wrap to fit the paper.
+offsets aren't a data_table, since they're one row of pairs that has to wrap to fit the paper. Nor
+are the order's boards, which are drawings.

@@ -29,7 +29,10 @@ pub fn plan(pieces: [Piece], length: Size, kerf: KerfEighths) -> List<Board> {
   claim every board in result { can_be_cut(board, length, kerf) }
 
   var boards = List<Board>()
-  for piece in pieces.sorted_by(piece => -piece.length) {
+  longest_first = pieces.sorted_by(piece => -piece.length)
+  for at, piece in longest_first {
+    invariant every cut: Piece { times_cut(boards, cut) == longest_first[..at].count_of(cut) }
+
     if boards.find_where(board => piece.length <= board.offcut) is some(first) {
       boards[first].pieces.push(piece)
       boards[first].offcut = max(boards[first].offcut - piece.length - kerf, 0)

@@ -48,6 +48,18 @@ fn piece_lengths(length: Size, board: Int, spare: Int) -> List<Size> {
 pub fn of_rail(hole: Size, layout: Layout, rail: Size, lumber: Lumber) -> List<Piece> {
   require rail < layout.rails.size
 
+  spec length = cut_length(layout.rails[rail])
+  spec longest = 96 * lumber.supply(layout.materials.bend_limit).board_feet
+  claim result.map(piece => piece.length) == piece_lengths(length, longest, 8 * lumber.spare_inches)
+  claim result.sum(piece => piece.length) >= length and not result.is_empty()
+  claim every piece in result { result.count_of(piece) == 1 }
+  claim every i, piece in result {
+    piece.hole == hole
+      and piece.rail == rail
+      and piece.part == (if result.size == 1 { none } else { some(i + 1) })
+      and 0 < piece.length <= longest
+  }
+
   board = lumber.supply(layout.materials.bend_limit).board_length()
   lengths = piece_lengths(cut_length(layout.rails[rail]), board, lumber.spare())
   List.filled_by(lengths.size, i => {

@@ -61,7 +61,9 @@ view CutBoard(number: Int, board: Board, length: Int, longest: Int, kerf: Size) 
           }
         ></span>
       }
-      if board.offcut > 0 { <div class="offcut" style.width="{percent(board.offcut, length)}%"></div> }
+      if board.offcut > 0 {
+        <div class="offcut" style.width="{percent(board.offcut, length)}%"></div>
+      }
     </div>
     <PieceList pieces={board.pieces}/>
   </li>

@@ -25,7 +25,13 @@ pub fn go_to() {
 }
 
 pub view LumberOrder() {
-  <section id="order" class="panel" class.screen-only={not paper.has_order} aria-label="Lumber order" tabindex="-1">
+  <section
+    id="order"
+    class="panel"
+    class.screen-only={not paper.has_order}
+    aria-label="Lumber order"
+    tabindex="-1"
+  >
     <header>
       <h2>"Lumber order"</h2>
       <button class="screen-only" on.click={paper.print_order()}>
