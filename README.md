@@ -15,6 +15,11 @@ out. The materials' starting figures are guesses, so measure your own.
     stet test           # runs the tests, some of them in Chromium
     stet release        # writes the site to site/dist, which works from any folder
 
+**A question for the owner:** may the piece before a rail's last be under 2 feet? It can be only if
+4-foot boards are trimmed. With 6 inches off each end, a rail of 3' 1" and no spare is 1' 1" and then
+2' 0". That's the rule for splices as it was given, so it stands. Making both 2 feet would leave the
+rail longer than its spare allows.
+
 ## Using it
 
 - **Shape the hole.** Drag a round knob to bend a rail, a square stake to move its end, or the rail
@@ -26,8 +31,8 @@ out. The materials' starting figures are guesses, so measure your own.
   it. "Fire the fan" hits 360 balls at once.
 - **Print the build sheet.** It has the stakes, the cut lengths, each rail's pieces and splices, and
   each curve's offsets.
-- **Order the lumber.** Tick the holes to build, and enter your boards' length and price. The order
-  says how many to buy, and how to cut each one.
+- **Order the lumber.** Tick the holes to build, and enter your boards' length and price, and how
+  much you trim off their ends. The order says how many to buy, and how to cut each one.
 - **Keep a course** of up to 18 holes, which is saved in the browser. A link sends a copy of one.
 
 The arrow keys move the knob that has the focus by an inch, or a quarter with Shift. Enter goes from
@@ -108,7 +113,8 @@ play until it's six inches off the plot, so it can go round a rail that ends at 
 
 **A rail is cut in the fewest pieces that cover its printed cut length.** From its first stake, all
 but the last are whole boards. Spare goes on the last, as far as a board allows. If a spliced rail's
-last piece is then under 2 feet, it becomes 2 feet, and the one before gives up the difference.
+last piece is then under 2 feet, it becomes 2 feet, and the one before gives up the difference. A
+board here is what's left between its trims, so a trim can move a splice or add one.
 
 - *Proved:* All of that, and that no piece is longer than a board.
 - *Only tested:* That the length it starts from is the one that's printed. So are the labels, and
@@ -126,6 +132,11 @@ board that has room, so the order of holes and rails doesn't change how many boa
   their tightest bend, each with its own length and price.
 - *Only tested:* That the plan takes no more boards than that carpenter's way, in any order of holes
   and rails. So are the costs, and which holes are named at the top.
+
+**No piece has any of a trimmed end in it.** A stock's End trim comes off both ends of each of its
+boards, and is waste. It includes its own saw cut, so it costs no kerf. The last piece may end
+exactly at the far trim, and the offcut leaves out both. Boards are still bought, priced and drawn at
+their full length. A trim never changes a count of putts or a rating.
 
 **Work on one hole leaves the others alone.**
 
@@ -168,10 +179,12 @@ plan.
 - Every hole begins ticked, even a copy or one from a link. A link carries no tick and none of the
   order's figures. A ticked hole that's unbuildable, "Not playable" or shut off is still counted,
   and is named at the top of the order.
-- A stock's Board length (4 to 24 feet) and Price per board (up to $999.99) are remembered while no
-  hole uses it. The course has one Saw kerf (up to ½ inch) and one Spare (up to 6 inches).
+- A stock's Board length (4 to 24 feet), Price per board (up to $999.99) and End trim (up to 6 whole
+  inches) are remembered while no hole uses it. The course has one Saw kerf (up to ½ inch) and one
+  Spare (up to 6 inches). A course that was saved before there were trims opens with none.
+- A stock that has a trim says so above its boards, and their drawings have a solid bar at each end.
 - A stock that only unticked holes use isn't in the order, but still has its fields, since their
-  build sheets go by its Board length.
+  build sheets go by its Board length and End trim.
 - The order follows a drag when it's let go. Its boards are numbered straight through the stocks.
   The plan isn't always the one with the fewest boards.
 - The browser's own Print gives the build sheet, except straight after "Print the order".
