@@ -32,11 +32,12 @@ test "ticks and figures are read back as they were saved" (lumber: Lumber) {
 }
 
 test "a course with a figure that's out of range isn't read" {
-  lumber = Lumber {}.with_supply(24, Supply { board_feet: 16, price: 14.99 })
+  lumber = Lumber {}.with_supply(24, Supply { board_feet: 16, price: 14.99, trim_inches: 3 })
   saved = json.encode(Course { ..Course.sample(), lumber })
   for (good, bad) in [
     (`"board_feet":16`, `"board_feet":0`), ("14.99", "-1.00"),
     (`"kerf_eighths":1`, `"kerf_eighths":5`), (`"spare_inches":2`, `"spare_inches":7`),
+    (`"trim_inches":3`, `"trim_inches":7`), (`"trim_inches":3`, `"trim_inches":-1`),
   ] {
     expect json.try_decode<Course>(saved.replace(good, bad)) is none
   }

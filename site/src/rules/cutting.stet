@@ -1,4 +1,5 @@
-// Which board each piece is cut from. Lengths are in eighths of an inch.
+// Which board each piece is cut from. Lengths are in eighths of an inch, and a board's is what's
+// left once its ends are trimmed.
 import ./lumber { KerfEighths }
 import ./pieces { Piece }
 

@@ -9,12 +9,18 @@ pub type Usd = Decimal(2)
 pub type Price = Usd where 0.0 <= it <= 999.99
 pub type KerfEighths = Int where 0 <= it <= 4
 pub type SpareInches = Int where 0 <= it <= 6
+pub type TrimInches = Int where 0 <= it <= 6
 
-// How one stock is sold.
-pub data Supply { board_feet: BoardFeet = 12, price: Price = 0.0 }
+// How one stock is sold, and how much is sawn off each end of its boards.
+pub data Supply { board_feet: BoardFeet = 12, price: Price = 0.0, trim_inches: TrimInches = 0 }
 pub Supply is Json
 
 pub fn Supply.board_length(self) -> Int { @board_feet * eighths_per_foot }
+
+pub fn Supply.trim(self) -> Int { @trim_inches * eighths_per_inch }
+
+// What pieces can be cut from. A trim includes its own saw cut, so it costs no kerf.
+pub fn Supply.trimmed_length(self) -> Int { @board_length() - 2 * @trim() }
 
 // A stock is known by its tightest bend, and stays in `supplies` when no hole uses it.
 pub data Lumber {

@@ -4,3 +4,8 @@ test "each stock keeps its own figures, and going back to the first ones is no c
   expect lumber.supply(12) == long and lumber.supply(24) == Supply { board_feet: 12, price: 0.0 }
   expect lumber.with_supply(12, Supply {}) == Lumber {}
 }
+
+test "a trim is kept even if the stock's other figures are the first ones" {
+  lumber = Lumber {}.with_supply(12, Supply { trim_inches: 2 })
+  expect lumber.supply(12).trimmed_length() == 140 * 8 and lumber.supply(24).trim() == 0
+}

@@ -100,7 +100,8 @@ pub fn batches(holes: [Hole], lumber: Lumber) -> List<Batch> {
   // No board is asked for more than it has, or is bought for nothing.
   claim every batch in result {
     every board in batch.boards {
-      can_be_cut(board, 96 * batch.supply.board_feet, lumber.kerf_eighths)
+      between_trims = 96 * batch.supply.board_feet - 2 * 8 * batch.supply.trim_inches
+      can_be_cut(board, between_trims, lumber.kerf_eighths)
     }
   }
 
@@ -118,7 +119,7 @@ pub fn batches(holes: [Hole], lumber: Lumber) -> List<Batch> {
     supply = lumber.supply(stock)
     wanted = pieces_in(stock, holes, lumber)
     if wanted.is_empty() { continue }
-    boards = cutting.plan(wanted, supply.board_length(), lumber.kerf_eighths)
+    boards = cutting.plan(wanted, supply.trimmed_length(), lumber.kerf_eighths)
     found.push(Batch { stock, supply, boards })
   }
 

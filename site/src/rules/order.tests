@@ -26,6 +26,13 @@ test "stocks share no boards, and the tightest bend comes first" {
   expect order.map(batch => batch.cost()) == [107.5, 149.9] and total(order) == 257.4
 }
 
+test "a trim that leaves the shortest boards still gives every rail" {
+  lumber = Lumber {}.with_supply(24, Supply { board_feet: 4, trim_inches: 6 })
+
+  // Each long side is six whole pieces, and each short one is 3' 0" and 2' 2".
+  expect counts([Hole(:lane)], lumber) == [16]
+}
+
 test "a hole that's unticked or has no rails takes no boards" {
   bare = Hole { name: "Bare", layout: Layout { ..Hole(:lane).layout, rails: [] } }
   expect counts([bare, Hole { ..Hole(:lane), is_ticked: false }], Lumber {}).is_empty()
@@ -47,6 +54,7 @@ fn saw(order: [Batch], kerf: F64) -> Map<Text, (Int, F64)> {
   for batch in order {
     for board in batch.boards {
       var left = 12.0 * F64(batch.supply.board_feet)
+      for _ in ["near end", "far end"] { left -= F64(batch.supply.trim_inches) }
       for piece in board.pieces {
         length = F64(piece.length) / 8.0
         expect length <= left and not labels.has(piece.label())

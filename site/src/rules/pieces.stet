@@ -19,9 +19,10 @@ pub fn Piece.label(self) -> Text {
 
 pub fn cut_length(rail: Rail) -> Size { tape.nearest_eighths(Arc(rail).length()) }
 
-// The lengths of a rail's pieces, from its first stake.
+// The lengths of a rail's pieces, from its first stake. `board` is what's left between the trims,
+// which is three feet at the least.
 fn piece_lengths(length: Size, board: Int, spare: Int) -> List<Size> {
-  require length > 0 and 2 * shortest_splice <= board <= 24 * eighths_per_foot and spare >= 0
+  require length > 0 and 3 * eighths_per_foot <= board <= 24 * eighths_per_foot and spare >= 0
 
   // The rail is never short, and no piece is longer than a board.
   claim result.sum() >= length and every piece in result { 0 < piece <= board }
@@ -49,7 +50,8 @@ pub fn of_rail(hole: Size, layout: Layout, rail: Size, lumber: Lumber) -> List<P
   require rail < layout.rails.size
 
   spec length = cut_length(layout.rails[rail])
-  spec longest = 96 * lumber.supply(layout.materials.bend_limit).board_feet
+  spec supply = lumber.supply(layout.materials.bend_limit)
+  spec longest = 96 * supply.board_feet - 2 * 8 * supply.trim_inches
   claim result.map(piece => piece.length) == piece_lengths(length, longest, 8 * lumber.spare_inches)
   claim result.sum(piece => piece.length) >= length and not result.is_empty()
   claim every piece in result { result.count_of(piece) == 1 }
@@ -60,7 +62,7 @@ pub fn of_rail(hole: Size, layout: Layout, rail: Size, lumber: Lumber) -> List<P
       and 0 < piece.length <= longest
   }
 
-  board = lumber.supply(layout.materials.bend_limit).board_length()
+  board = lumber.supply(layout.materials.bend_limit).trimmed_length()
   lengths = piece_lengths(cut_length(layout.rails[rail]), board, lumber.spare())
   List.filled_by(lengths.size, i => {
     Piece { hole, rail, part: if lengths.size > 1 { i + 1 } else { none }, length: lengths[i] }

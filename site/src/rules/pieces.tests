@@ -1,8 +1,8 @@
-import ./lumber { BoardFeet, SpareInches, Supply }
+import ./lumber { BoardFeet, SpareInches, Supply, TrimInches }
 import ./patterns { Pattern }
 
-fn listed(pattern: Pattern, rail: Size, board_feet: BoardFeet) -> List<Text> {
-  lumber = Lumber {}.with_supply(24, Supply { board_feet })
+fn listed(pattern: Pattern, rail: Size, board_feet: BoardFeet, trim: TrimInches = 0) -> List<Text> {
+  lumber = Lumber {}.with_supply(24, Supply { board_feet, trim_inches: trim })
   of_rail(0, pattern.layout(), rail, lumber).map(it => "{it.label()} {tape.in_feet(it.length)}")
 }
 
@@ -19,6 +19,18 @@ test "the spare never adds a piece" {
 test "a spliced rail's last piece is at least two feet, and the splice moves back for it" {
   expect listed(:horseshoe, 0, 12) == [`1A-1 10' 6"`, `1A-2 2' 0"`]
   expect splices(of_rail(0, Pattern.horseshoe.layout(), 0, Lumber {})) == [126 * 8]
+}
+
+test "a trim moves a splice, takes from the spare, or adds a splice" {
+  expect listed(:rainbow, 0, 12, trim: 1) == [`1A-1 11' 10"`, `1A-2 11' 9⅝"`]
+  expect listed(:rainbow, 0, 12, trim: 3) == [`1A-1 11' 6"`, `1A-2 10' 1⅝"`, `1A-3 2' 0"`]
+  expect listed(:rainbow, 1, 8, trim: 1) == [`1B-1 6' ⅝"`, `1B-2 2' 0"`]
+  expect listed(:rainbow, 0, 24, trim: 3) == [`1A 23' 6"`]
+}
+
+test "from trimmed four-foot boards, the piece before the last can be under two feet" {
+  expect piece_lengths(37 * 8, 36 * 8, 0) == [13 * 8, 24 * 8]
+  expect listed(:horseshoe, 0, 4, trim: 6)[2..] == [`1A-3 3' 0"`, `1A-4 1' 6"`, `1A-5 2' 0"`]
 }
 
 // The ticket's three steps, one after another.
@@ -42,7 +54,7 @@ fn by_hand(length: Int, board: Int, spare: Int) -> List<Int> {
 }
 
 test "every length of rail is pieced as it would be by hand" {
-  (board, spare) = (each(4, 5, 12, 24) * 96, each(0, 2, 6) * 8)
+  (board, spare) = (each(4, 5, 12, 24) * 96 - each(0, 1, 6) * 16, each(0, 2, 6) * 8)
   for length in 3 * 8..=43 * 96 {
     expect piece_lengths(length, board, spare).map(it => Int(it)) == by_hand(length, board, spare)
   }
