@@ -1,5 +1,6 @@
 // Every board of the order, drawn to one scale.
 import ../rules/cutting { Board }
+import ../rules/lumber { Supply }
 import ../rules/order { Batch }
 import ../rules/tape
 import ./piece_list { PieceList }
@@ -23,12 +24,15 @@ pub view CuttingPlan(batches: List<Batch>, kerf: Size) {
     for i, batch in batches key batch.stock {
       before = batches[..i].sum(earlier => earlier.boards.size)
       <h4>"{stock_name(batch.stock)}, {batch.supply.board_feet}-foot boards"</h4>
+      if batch.supply.trim_inches > 0 {
+        <p class="trimming">"Trim {batch.supply.trim_inches}\" off each end first."</p>
+      }
       <ol>
         for j, board in batch.boards key j {
           <CutBoard
             number={before + j + 1}
             board={board}
-            length={batch.supply.board_length()}
+            supply={batch.supply}
             longest={@longest}
             kerf={kerf}
           />
@@ -38,7 +42,9 @@ pub view CuttingPlan(batches: List<Batch>, kerf: Size) {
   </div>
 }
 
-view CutBoard(number: Int, board: Board, length: Int, longest: Int, kerf: Size) {
+view CutBoard(number: Int, board: Board, supply: Supply, longest: Int, kerf: Size) {
+  (length, trimmed) = (supply.board_length(), supply.trimmed_length())
+
   <li class="cut-board">
     <div class="caption">
       <b>"Board {number}"</b>
@@ -47,24 +53,33 @@ view CutBoard(number: Int, board: Board, length: Int, longest: Int, kerf: Size) 
         if board.offcut == 0 { "No offcut" } else { "Offcut {tape.in_feet(board.offcut)}" }
       </span>
     </div>
-    <div
-      class="plank"
-      aria-hidden="true"
-      style.width="{percent(length, longest)}%"
-      style.column-gap="{percent(kerf, length)}%"
-    >
-      for i, piece in board.pieces key i {
-        <span
-          style.width="{percent(piece.length, length)}%"
-          data-label={
-            if percent(piece.length, longest) < least_labeled { "" } else { piece.label() }
-          }
-        ></span>
-      }
-      if board.offcut > 0 {
-        <div class="offcut" style.width="{percent(board.offcut, length)}%"></div>
-      }
+    <div class="plank" aria-hidden="true" style.width="{percent(length, longest)}%">
+      <Trim supply={supply}/>
+      <div
+        class="between-trims"
+        style.width="{percent(trimmed, length)}%"
+        style.column-gap="{percent(kerf, trimmed)}%"
+      >
+        for i, piece in board.pieces key i {
+          <span
+            style.width="{percent(piece.length, trimmed)}%"
+            data-label={
+              if percent(piece.length, longest) < least_labeled { "" } else { piece.label() }
+            }
+          ></span>
+        }
+        if board.offcut > 0 {
+          <div class="offcut" style.width="{percent(board.offcut, trimmed)}%"></div>
+        }
+      </div>
+      <Trim supply={supply}/>
     </div>
     <PieceList pieces={board.pieces}/>
   </li>
+}
+
+view Trim(supply: Supply) {
+  if supply.trim_inches > 0 {
+    <div class="trim" style.width="{percent(supply.trim(), supply.board_length())}%"></div>
+  }
 }
