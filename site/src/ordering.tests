@@ -1,5 +1,7 @@
 import test_tabs { BrowserTab, css, open_tab, wait }
-import ./page_helpers { board_count, drag, enter, from_menu, open_with, purchases, score }
+import ./page_helpers {
+  board_count, board_with, drag, enter, from_menu, open_with, purchases, score,
+}
 import ./rules/course { Course, Hole }
 import ./rules/helpers { board, ten_footer }
 import ./rules/lumber { Lumber, Supply }
@@ -7,11 +9,6 @@ import ./rules/lumber { Lumber, Supply }
 with test_tabs
 
 fn faults(tab: BrowserTab) -> List<Text> { tab.texts(css("#order .fault")) }
-
-// The caption and then the pieces, for the board that has this piece.
-fn board_with(tab: BrowserTab, label: Str) -> List<Text> {
-  tab.texts(css(".cut-board:has([data-label='{label}']) :is(.caption span, .piece)"))
-}
 
 const keyhole = "Hole 3, Keyhole. Unbuildable. Rail F is bent tighter than a 24-inch radius."
   + " It's still counted."

@@ -53,6 +53,11 @@ pub fn purchases(tab: BrowserTab) -> List<Text> {
 
 pub fn board_count(tab: BrowserTab) -> Int { tab.count(css("#order .cut-board")) }
 
+// The caption and then the pieces, for the board that has this piece.
+pub fn board_with(tab: BrowserTab, label: Str) -> List<Text> {
+  tab.texts(css(".cut-board:has([data-label='{label}']) :is(.caption span, .piece)"))
+}
+
 pub fn open_with(course: Course) -> BrowserTab {
   tab = open_blank_tab()
   tab.store(:local, "course", json.encode(course))

@@ -1,5 +1,5 @@
-import test_tabs { BrowserTab, css, wait }
-import ./page_helpers { open_with }
+import test_tabs { BrowserTab, css, open_tab, wait }
+import ./page_helpers { board_count, board_with, enter, from_menu, open_with, purchases, score }
 import ./rules/course { Course }
 import ./rules/lumber { Lumber, Supply }
 
@@ -63,4 +63,122 @@ test "a printed order says to trim, and its trims stand out from the board" {
 
   (trims, planks) = (tab.bounding_boxes(css(".trim")), tab.bounding_boxes(css(".plank")))
   expect trims.size == 2 * planks.size and trims[0].height > planks[0].height + 4.0
+}
+
+test "there's no trim at first, and the order says nothing of one" {
+  tab = open_tab("/")
+  expect tab.value("End trim") == "0" and purchases(tab)[1..3] == ["16", "12 ft"]
+  expect not tab.texts(css(".cutting"))[0].lower_ascii().contains("trim")
+  expect tab.count(css(".trim")) == 0
+}
+
+test "a trim comes out of the offcut, and costs no kerf" {
+  set_time_limit(120s)
+  tab = open_tab("/")
+  from_menu(tab, "New hole", "Plain lane")
+  for hole in ["Hole 1, Rainbow", "Hole 2, Horseshoe", "Hole 3, Keyhole"] { tab.click(hole) }
+  enter(tab, "Board length", "24")
+  expect_two_alike(tab, `Offcut 7¾"`)
+  enter(tab, "End trim", "3")
+  expect_two_alike(tab, `Offcut 1¾"`)
+
+  enter(tab, "End trim", "4")
+  expect board_count(tab) == 3 and board_with(tab, "4A") == [`Offcut 5' 1⅞"`, `4A 18' 2"`]
+  expect board_with(tab, "4B") == [`Offcut 12' 11¾"`, `4B 5' 2"`, `4D 5' 2"`]
+  enter(tab, "Saw kerf", "0")
+  expect_two_alike(tab, "No offcut")
+}
+
+fn expect_two_alike(tab: BrowserTab, offcut: Text) {
+  expect tab.texts(css(".cut-board :is(.caption span, .piece)"))
+    == [offcut, `4A 18' 2"`, `4B 5' 2"`, offcut, `4C 18' 2"`, `4D 5' 2"`]
+}
+
+// Horseshoe is open, and is ordered with Keyhole in 16-foot boards at $21.50.
+fn open_with_trims(trims: [Text]) -> BrowserTab {
+  tab = open_tab("/")
+  tab.click("Hole 1, Rainbow")
+  tab.click("2 Horseshoe")
+  enter(tab, "Board length", "16")
+  enter(tab, "Price per board", "21.50")
+  for trim in trims { enter(tab, "End trim", trim) }
+  tab
+}
+
+test "trimmed boards are bought at their full length, and change no count of putts" {
+  set_time_limit(120s)
+  tab = open_with_trims([])
+  untrimmed = score(tab)
+  expect untrimmed[2] == "48 of 36,000"
+  for (trim, count, cost, offcut) in [
+    ("0", "9", "$193.50", `1' 2"`),
+    ("1", "9", "$193.50", `1' 0"`),
+    ("2", "10", "$215.00", `10"`),
+  ] {
+    enter(tab, "End trim", trim)
+    expect purchases(tab)[1..] == [count, "16 ft", cost, cost] and score(tab) == untrimmed
+    expect board_with(tab, "2B") == ["Offcut {offcut}", `2B 14' 9⅞"`]
+  }
+
+  expect tab.is_visible(`Trim 2" off each end first.`)
+  plank = tab.bounding_box(css(".plank:has([data-label='2B'])"))
+  piece = tab.bounding_box(css("[data-label='2B']"))
+  expect (192.0 * (piece.x - plank.x) / plank.width).is_near(2.0, 0.05)
+
+  tab.click("Print the order")
+  wait(1s)
+  tab.set_printing(true)
+  expect tab.is_visible(`Trim 2" off each end first.`)
+}
+
+test "a trim that isn't allowed is refused with its range, and one that is can be undone" {
+  set_time_limit(120s)
+  tab = open_with_trims(["1", "2"])
+  refusal = "End trim: Enter from 0 to 6 whole inches."
+  for text in ["7", "-1", "1.5"] {
+    expect not tab.is_visible(refusal)
+    enter(tab, "End trim", text)
+    expect tab.is_visible(refusal) and tab.value("End trim") == "2" and board_count(tab) == 10
+    wait(10s)
+  }
+
+  tab.click("Undo")
+  expect tab.value("End trim") == "1" and board_count(tab) == 9
+  expect tab.is_visible("Build sheet for hole 2, Horseshoe")
+  tab.click("Redo")
+  tab.reload()
+  expect tab.value("End trim") == "2" and board_count(tab) == 10
+}
+
+fn board_counts(tab: BrowserTab) -> List<Text> {
+  purchases(tab).chunks(4).filter_map(row => row.get(1))
+}
+
+test "each stock has its own trim, which is remembered while no hole uses it" {
+  set_time_limit(120s)
+  tab = open_with_trims(["2"])
+  trim = css("[data-stock='12'] [aria-label='End trim']")
+  enter(tab, "Tightest bend", "12")
+  expect tab.value(trim) == "0"
+  enter(tab, css("[data-stock='12'] [aria-label='Board length']"), "16")
+  expect board_counts(tab) == ["5", "5"]
+  enter(tab, trim, "6")
+  expect board_counts(tab) == ["6", "5"] and board_with(tab, "2B")[0] == `Offcut 2"`
+
+  enter(tab, "Tightest bend", "24")
+  expect board_counts(tab) == ["10"] and trim_lines(tab) == [`Trim 2" off each end first.`]
+  enter(tab, "Tightest bend", "12")
+  expect tab.value(trim) == "6" and board_count(tab) == 11
+}
+
+test "the build sheet's pieces and splices follow the trim, even for a hole that's unticked" {
+  set_time_limit(120s)
+  tab = open_tab("/")
+  for hole in ["Hole 1, Rainbow", "Hole 2, Horseshoe", "Hole 3, Keyhole"] { tab.click(hole) }
+  cuts = tab.texts(css(".cuts tbody :is(th, td)"))
+  enter(tab, "End trim", "3")
+  expect tab.texts(css(".pieces .piece"))[..3] == [`1A-1 11' 6"`, `1A-2 10' 1⅝"`, `1A-3 2' 0"`]
+  expect tab.texts(css(".pieces tbody td:last-child"))[0] == `11' 6", 21' 7⅝" from stake 1`
+  expect tab.count(css("#sheet .splice")) == 3
+  expect tab.texts(css(".cuts tbody :is(th, td)")) == cuts
 }

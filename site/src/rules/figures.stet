@@ -20,6 +20,7 @@ pub table Figure | label: Str        | least: Int    | most: F64         | grain
   bow            | "Bow"             | -width_inches | F64(width_inches) | :free
   board_length   | "Board length"    | 4             | 24.0              | :whole
   price          | "Price per board" | 0             | 999.99            | :cents
+  end_trim       | "End trim"        | 0             | 6.0               | :whole
   kerf           | "Saw kerf"        | 0             | 0.5               | :eighths
   spare          | "Spare"           | 0             | 6.0               | :whole
 }
@@ -40,6 +41,6 @@ pub fn Figure.advice(self) -> Text {
     :board_length => "Enter from {@least} to {@most} whole feet."
     :price => "Enter from ${@least} to ${@most}, in whole cents."
     :kerf => "Enter from 0 to ½ inch in eighths: 0, 0.125, 0.25, 0.375 or 0.5."
-    :spare => "Enter from {@least} to {@most} whole inches."
+    :end_trim | :spare => "Enter from {@least} to {@most} whole inches."
   }
 }

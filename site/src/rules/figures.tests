@@ -1,4 +1,4 @@
-import ./lumber { BoardFeet, KerfEighths, Price, SpareInches, Usd }
+import ./lumber { BoardFeet, KerfEighths, Price, SpareInches, TrimInches, Usd }
 import ./materials { CarpetRoll, CurveLoss, Rebound, Tenths }
 import ./rail { BendLimit }
 
@@ -15,6 +15,7 @@ test "a material's field takes just what a hole can keep" {
 test "the order's fields take just what a course can keep" {
   for n in -50..=50 {
     expect Figure.board_length.read("{n}") == BoardFeet.of(n).map(it => F64(it))
+    expect Figure.end_trim.read("{n}") == TrimInches.of(n).map(it => F64(it))
     expect Figure.spare.read("{n}") == SpareInches.of(n).map(it => F64(it))
     expect Figure.kerf.read("{F64(n) / 8.0}") == KerfEighths.of(n).map(it => F64(it) / 8.0)
   }

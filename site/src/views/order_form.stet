@@ -74,5 +74,12 @@ view SupplyFields(stock: BendLimit) {
         on.accept={set(Supply { ..@supply, price: Usd.units(Int((value * 100.0).round())) })}
       />
     </Setting>
+    <Setting label="End trim" unit="in" hint="Off each end, with its saw cut">
+      <FigureField
+        figure={:end_trim}
+        shown="{@supply.trim_inches}"
+        on.accept={set(Supply { ..@supply, trim_inches: Int(value) })}
+      />
+    </Setting>
   </fieldset>
 }
