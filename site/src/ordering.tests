@@ -4,7 +4,7 @@ import ./page_helpers {
 }
 import ./rules/course { Course, Hole }
 import ./rules/helpers { board, ten_footer }
-import ./rules/lumber { Lumber, Supply }
+import ./rules/lumber { Lumber, Supply, TrimInches }
 
 with test_tabs
 
@@ -226,8 +226,8 @@ test "a figure that isn't allowed is refused with its range" {
   expect board_count(tab) == 16 and tab.is_disabled("Undo")
 }
 
-// Each hole is of its own stock, and has 26 rails of nearly 33 feet, which take nine boards each.
-fn largest_course() -> Course {
+// Each hole is of its own stock, and has 26 rails of 33' 2".
+fn largest_course(trim_inches: TrimInches) -> Course {
   var course = Course { holes: [Hole(:lane)], open: 0 }
   course.holes = List.filled_by(18, i => {
     var layout = ten_footer(List.filled(26, board(0, 140, 288, 140, bow: 115)))
@@ -235,18 +235,22 @@ fn largest_course() -> Course {
     Hole { name: "W".repeat(40), layout }
   })
 
-  for stock in 1..=18 {
-    course.lumber = course.lumber.with_supply(stock, Supply { board_feet: 4, price: 999.99 })
-  }
+  supply = Supply { board_feet: 4, price: 999.99, trim_inches }
+  for stock in 1..=18 { course.lumber = course.lumber.with_supply(stock, supply) }
 
   course
 }
 
 test "18 full holes in the shortest boards are all ordered, and fit a phone" {
   set_time_limit(240s)
-  tab = open_with(largest_course())
+
+  // With the trim, a rail is ten pieces of 3' 0", one of 2' 0", and one of 1' 4" that shares a
+  // board.
+  (trim, boards_a_hole, total) =
+    each((0, 26 * 9, "$4,211,957.88"), (6, 26 * 11 + 13, "$5,381,946.18"))
+  tab = open_with(largest_course(trim))
   tab.resize(360, 740)
-  expect board_count(tab) == 18 * 26 * 9 and purchases(tab).size == 18 * 4 + 1
-  expect purchases(tab).last() == "$4,211,957.88"
+  expect board_count(tab) == 18 * boards_a_hole and purchases(tab).size == 18 * 4 + 1
+  expect purchases(tab).last() == total
   expect not tab.overflows_horizontally(css("html"))
 }

@@ -204,6 +204,47 @@ test "an earlier course opens with every hole ticked, and a link carries nothing
   expect fresh.is_visible("Build sheet for hole 3, Keyhole")
 }
 
+// The page saved this before it had trims. Rainbow is unticked, and boards are 16 feet at $21.50.
+const untrimmed_course: [u8] = embed "untrimmed_course.json"
+
+test "an earlier course opens with no trim, and a trim goes between tabs but not in a link" {
+  set_time_limit(120s)
+  first = open_blank_tab()
+  first.store(:local, "course", untrimmed_course.utf8_lossy())
+  first.visit("/")
+  expect first.count(css("[data-kind]")) == 0 and first.value("End trim") == "0"
+  expect purchases(first)[1..4] == ["9", "16 ft", "$193.50"]
+
+  second = open_tab("/")
+  enter(second, "End trim", "2")
+  wait(1s)
+  first.click("2 Horseshoe")
+  for _ in 0..2 {
+    for tab in [first, second] {
+      expect board_count(tab) == 10 and not tab.is_visible(dropped)
+      tab.reload()
+    }
+  }
+
+  first.click("3 Keyhole")
+  first.click("Copy a link to this hole")
+  copied = try first.copied()
+  fresh = open_tab("/#{try copied.cut('#').1}", browser: "fresh")
+  expect fresh.is_visible("Build sheet for hole 3, Keyhole")
+  expect fresh.value("End trim") == "0" and board_count(fresh) == 16
+}
+
+test "a trim that couldn't be saved gives way to another tab's" {
+  (first, second) = (open_tab("/"), open_tab("/"))
+  first.set_storage_full(true)
+  enter(first, "End trim", "5")
+  first.set_storage_full(false)
+  expect first.value("End trim") == "5"
+  enter(second, "End trim", "1")
+  wait(1s)
+  expect first.value("End trim") == "1" and first.is_visible(dropped) and first.is_disabled("Undo")
+}
+
 // Saves a move of one hole's cup to the right, as a third tab would.
 fn move_cup_elsewhere(tab: BrowserTab, hole: Int, is_heard: Bool) {
   var course = saved_course(tab) else return
