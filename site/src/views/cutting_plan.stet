@@ -1,6 +1,5 @@
 // Every board of the order, drawn to one scale.
 import ../rules/cutting { Board }
-import ../rules/lumber { Supply }
 import ../rules/order { Batch }
 import ../rules/tape
 import ./piece_list { PieceList }
@@ -32,7 +31,8 @@ pub view CuttingPlan(batches: List<Batch>, kerf: Size) {
           <CutBoard
             number={before + j + 1}
             board={board}
-            supply={batch.supply}
+            length={batch.supply.board_length()}
+            trim={batch.supply.trim()}
             longest={@longest}
             kerf={kerf}
           />
@@ -42,8 +42,8 @@ pub view CuttingPlan(batches: List<Batch>, kerf: Size) {
   </div>
 }
 
-view CutBoard(number: Int, board: Board, supply: Supply, longest: Int, kerf: Size) {
-  (length, trimmed) = (supply.board_length(), supply.trimmed_length())
+view CutBoard(number: Int, board: Board, length: Int, trim: Int, longest: Int, kerf: Size) {
+  trimmed = length - 2 * trim
 
   <li class="cut-board">
     <div class="caption">
@@ -54,7 +54,7 @@ view CutBoard(number: Int, board: Board, supply: Supply, longest: Int, kerf: Siz
       </span>
     </div>
     <div class="plank" aria-hidden="true" style.width="{percent(length, longest)}%">
-      <Trim supply={supply}/>
+      if trim > 0 { <div class="trim" style.width="{percent(trim, length)}%"></div> }
       <div
         class="between-trims"
         style.width="{percent(trimmed, length)}%"
@@ -72,14 +72,8 @@ view CutBoard(number: Int, board: Board, supply: Supply, longest: Int, kerf: Siz
           <div class="offcut" style.width="{percent(board.offcut, trimmed)}%"></div>
         }
       </div>
-      <Trim supply={supply}/>
+      if trim > 0 { <div class="trim" style.width="{percent(trim, length)}%"></div> }
     </div>
     <PieceList pieces={board.pieces}/>
   </li>
-}
-
-view Trim(supply: Supply) {
-  if supply.trim_inches > 0 {
-    <div class="trim" style.width="{percent(supply.trim(), supply.board_length())}%"></div>
-  }
 }
