@@ -116,7 +116,8 @@ but the last are whole boards. Spare goes on the last, as far as a board allows.
 last piece is then under 2 feet, it becomes 2 feet, and the one before gives up the difference. A
 board here is what's left between its trims, so a trim can move a splice or add one.
 
-- *Proved:* All of that, and that no piece is longer than a board.
+- *Proved:* All of that, and that no piece is longer than a board. Every piece of a spliced rail is
+  over a foot, and is at least 2 feet unless it's from a 4-foot board that's trimmed.
 - *Only tested:* That the length it starts from is the one that's printed. So are the labels, and
   where the build sheet gives and marks each splice.
 
@@ -129,7 +130,7 @@ board that has room, so the order of holes and rails doesn't change how many boa
 - *Proved:* The pieces of every ticked rail add up to at least its cut length. Each is on just one
   board, which is of its hole's stock, and nothing else is cut. Every board has a piece, has room
   for its pieces and the kerfs between them, and has the right offcut. The stocks are in order of
-  their tightest bend, each with its own length and price.
+  their tightest bend, each with its own length, price and trim.
 - *Only tested:* That the plan takes no more boards than that carpenter's way, in any order of holes
   and rails. So are the costs, and which holes are named at the top.
 
@@ -137,6 +138,11 @@ board that has room, so the order of holes and rails doesn't change how many boa
 boards, and is waste. It includes its own saw cut, so it costs no kerf. The last piece may end
 exactly at the far trim, and the offcut leaves out both. Boards are still bought, priced and drawn at
 their full length. A trim never changes a count of putts or a rating.
+
+- *Proved:* Marked out from a board's near trim, with a kerf between each two, all of its pieces lie
+  between its trims. Its offcut is what's left before the far one.
+- *Only tested:* The drawing, the line that says to trim, and the cost. So is that the count of putts
+  stays the same, though a trim isn't part of the layout that it's proved to depend on.
 
 **Work on one hole leaves the others alone.**
 

@@ -77,6 +77,16 @@ fn pieces_in(stock: BendLimit, holes: [Hole], lumber: Lumber) -> List<Piece> {
   found
 }
 
+// The pieces are marked out on the board as it's bought, from its near trim, with a kerf between
+// each two. Lengths are in eighths of an inch.
+spec fn is_clear_of_trims(board: Board, supply: Supply, kerf: Int) -> Bool {
+  trim = 8 * supply.trim_inches
+  every i, piece in board.pieces {
+    start = trim + board.pieces[..i].sum(earlier => earlier.length + kerf)
+    trim <= start and start + piece.length <= 96 * supply.board_feet - trim
+  }
+}
+
 // There's a batch for each stock that has any pieces, tightest bend first.
 pub fn batches(holes: [Hole], lumber: Lumber) -> List<Batch> {
   claim every i in 1..result.size { result[i - 1].stock < result[i].stock }
@@ -103,6 +113,11 @@ pub fn batches(holes: [Hole], lumber: Lumber) -> List<Batch> {
       between_trims = 96 * batch.supply.board_feet - 2 * 8 * batch.supply.trim_inches
       can_be_cut(board, between_trims, lumber.kerf_eighths)
     }
+  }
+
+  // No piece has any of a trimmed end in it.
+  claim every batch in result {
+    every board in batch.boards { is_clear_of_trims(board, batch.supply, lumber.kerf_eighths) }
   }
 
   var found = List<Batch>()

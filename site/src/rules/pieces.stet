@@ -38,6 +38,14 @@ fn piece_lengths(length: Size, board: Int, spare: Int) -> List<Size> {
       and (result[result.size - 2] == board or result[result.size - 1] == 2 * 12 * 8)
   }
 
+  // Giving up the difference never leaves a scrap. It leaves two feet, unless a board is under
+  // four.
+  claim if result.size > 1 {
+    every piece in result {
+      piece > 12 * 8 and (piece >= 2 * 12 * 8 or board < 4 * 12 * 8)
+    }
+  }
+
   whole_boards = (length - 1) / board
   last = min(length - whole_boards * board + spare, board)
   if whole_boards == 0 { return [last] }

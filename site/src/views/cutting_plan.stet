@@ -54,7 +54,9 @@ view CutBoard(number: Int, board: Board, length: Int, trim: Int, longest: Int, k
       </span>
     </div>
     <div class="plank" aria-hidden="true" style.width="{percent(length, longest)}%">
-      if trim > 0 { <div class="trim" style.width="{percent(trim, length)}%"></div> }
+      if trim > 0 {
+        <div class="trim" style.width="{percent(trim, length)}%"></div>
+      }
       <div
         class="between-trims"
         style.width="{percent(trimmed, length)}%"
@@ -72,7 +74,9 @@ view CutBoard(number: Int, board: Board, length: Int, trim: Int, longest: Int, k
           <div class="offcut" style.width="{percent(board.offcut, trimmed)}%"></div>
         }
       </div>
-      if trim > 0 { <div class="trim" style.width="{percent(trim, length)}%"></div> }
+      if trim > 0 {
+        <div class="trim" style.width="{percent(trim, length)}%"></div>
+      }
     </div>
     <PieceList pieces={board.pieces}/>
   </li>
