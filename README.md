@@ -41,33 +41,40 @@ and redo.
 
 ## The rules that it keeps
 
-The proofs are about calls that return. They don't show that the code never panics. They allow for
+*Proved* means for every layout and course, and *only tested* means on examples. The proofs are about
+the answers that the code gives, and don't rule out its stopping with an error. They allow for
 rounding: a hundredth of an inch at the cup's rim, and a thousandth of an inch a second at a bounce.
 They rely on a few ranges that are checked as it runs, such as that a direction's length is 1.
 
-**A ball never passes through a rail.** Each rail has a fence of straight pieces from one end to the
-other, in whole numbers.
+Two things are only tested, for all of the rules below:
+
+- **The page itself:** how it takes what you drag and type, and all that it draws, prints and saves.
+- **A rail's curve and its cut length,** as they're worked out from its stakes and its bow. The
+  proofs about the ball and the lumber take those as given.
+
+**A ball never passes through a rail.** A ball's route is a series of straight moves, from one bounce
+to the next. As a safeguard, each rail has a *fence*: an unbroken line down its middle, which every
+move is checked against with no rounding.
 
 - *Checked on every call, by checks that are proved:* Every point of a fence is within ⅜ of an inch
-  of its rail's center line, or else the code panics. No move of the ball touches a fence, or else
+  of its rail's center line, or else the code stops with an error. No move touches a fence, or else
   the putt ends there as a miss.
-- *Proved:* A putt is played against all of the layout's rails, and no others. Its route is unbroken
-  from the tee, and goes on until the ball stops, leaves the plot, has bounced 1,000 times or is
-  refused by a fence. The ball that you watch is on that route at every moment, and its trail cuts
-  no corner.
+- *Proved:* Every move is checked against all of the layout's rails, and no others. A route is
+  unbroken from the tee, and goes on until the ball stops, leaves the plot, has bounced 1,000 times
+  or would touch a fence. The ball that you watch is on that route at every moment, and its trail
+  cuts no corner.
 - *Only tested:* That neither check ever has to step in, that the whole ball keeps out of the wood,
-  and that it bounces only off wood and at the right angle. So is working out a rail's circle from
-  its stakes and its bow.
+  and that it bounces only off wood and at the correct angle.
 
 **A ball that's too fast rolls over the cup.** The limit is 64 inches a second for a ball that's dead
 center, 48 halfway to the edge, and nothing at the edge. But a ball that would stop over the cup
 always drops.
 
-- *Proved:* A putt is counted only if its route comes to the layout's cup, and the ball is slow
-  enough for its line when it's there. Each move that goes into the cup from outside is judged, and
-  drops if it's slow enough. The speed that's judged is what the ball began that move with,
-  less what the carpet took. A ball leaves the tee at the speed that it was hit, and never gains any.
-  A putt that you watch drops just if it was counted, and then it ends at the cup.
+- *Proved:* A putt is counted only if its route comes to the cup, and the ball is slow enough there.
+  A ball that rolls onto the cup slowly enough is always counted. Its speed at the cup is what it
+  began that move with, less what the carpet took. A ball leaves the tee at the speed that it was
+  hit, and never gains any. A putt that you watch drops if it was counted, and not otherwise, and
+  one that drops ends at the cup.
 - *Only tested:* How much speed a rail takes, that no move begins over the cup, and that no ball is
   left resting over it. So are the timing of a ball that you watch, and where one that misses comes
   to rest.
@@ -82,18 +89,19 @@ always drops.
 
 **A rail that's bent too tightly is marked as unbuildable.**
 
-- *Proved:* A rail is listed, and flagged in the cut list, just when its exact radius is under the
-  material's limit. "Ease to fit" leaves none that is. It changes nothing but the bows of those
-  rails, and leaves each the deepest bow that can be built on the same side.
+- *Proved:* A rail is listed, and flagged in the cut list, if its exact radius is under the Tightest
+  bend, and not otherwise. "Ease to fit" leaves no such rail. It changes nothing but their bows, and
+  flattens each no more than it has to.
 
-**The rating is by the widest run.** A run is at one strength, since a player hits a putt only one
-way, and a tie goes to the softer putt. Tough begins at 1°, Fair at 3°, Friendly at 6° and Giveaway
-at 12°.
+**The rating is by the widest run.** A run is a range of neighboring aims that all drop at one
+strength, since a player hits a putt only one way. A tie goes to the softer putt. Tough begins at 1°,
+Fair at 3°, Friendly at 6° and Giveaway at 12°.
 
 - *Proved:* Every putt in the run drops, no strength has a wider one, and no softer strength has one
-  as wide. The scorecard's best aim and strength are a putt that drops. A hole is "No ace" just when
-  nothing drops, and a wider run is never rated harder.
-- *Only tested:* Where each rating begins, and that the best aim is the middle of the run.
+  as wide. The scorecard's best aim and strength are a putt that drops. A playable hole is "No ace"
+  if nothing drops, and not otherwise. A wider run is never rated harder.
+- *Only tested:* Where each rating begins, and that the best aim is the middle of the run. So is that
+  a run counts as one where it crosses the two ends of the map, directly away from the cup.
 
 **A cup that's shut off is warned of,** on the page and on paper. That's when no ball could get to it
 from the tee, in any number of strokes. A ball needs 3.18 inches between the middles of two boards,
@@ -105,50 +113,54 @@ play until it's six inches off the plot, so it can go round a rail that ends at 
 
 **The build sheet gives the hole that was played.**
 
-- *Proved:* A stake's number is its place in the list of stakes. A curve has at least two marks,
-  which are evenly spaced, at most a foot apart, and go on to the end of its string.
-- *Only tested:* Every printed figure and side. The tests read the sheet's words back, peg out each
-  curve, and expect it to be within a sixteenth of an inch of the rail that the ball was played
-  against. They hold each cut length to the same.
+- *Proved:* Only how the stakes are numbered, and how offsets are spaced along a string. There are at
+  least two, evenly spaced and at most a foot apart, and the last is within a space of its end.
+- *Only tested:* That every curve is on the sheet, all along its length, and every printed figure
+  and side. The tests read the sheet's words back, peg out each curve, and expect it to be within a
+  sixteenth of an inch of the rail that the ball was played against. They hold each cut length to
+  the same.
 
 **A rail is cut in the fewest pieces that cover its printed cut length.** From its first stake, all
-but the last are whole boards. Spare goes on the last, as far as a board allows. If a spliced rail's
-last piece is then under 2 feet, it becomes 2 feet, and the one before gives up the difference. A
-board here is what's left between its trims, so a trim can move a splice or add one.
+but the last are whole boards. A whole board is what's left between its trims, so a trim can move a
+splice or add one. The Spare is added to the last piece, as far as a board allows. If a spliced
+rail's last piece is then under 2 feet, it becomes 2 feet, and the one before gives up the
+difference.
 
-- *Proved:* All of that, and that no piece is longer than a board. Every piece of a spliced rail is
-  over a foot, and is at least 2 feet unless it's from a 4-foot board that's trimmed.
-- *Only tested:* That the length it starts from is the one that's printed. So are the labels, and
-  where the build sheet gives and marks each splice.
+- *Proved:* Given a rail's cut length, its pieces follow that rule, and none is longer than a board.
+  Every piece of a spliced rail is over a foot, and is at least 2 feet unless it's from a 4-foot
+  board that's trimmed.
+- *Only tested:* That this cut length is the one that's printed. So are the labels, and where the
+  build sheet gives and marks each splice.
 
-**A crew that buys and cuts just what the order says has every ticked rail at full length.** Each
-piece is cut once, from its own stock, and no board is asked for more than it has. Holes with the
-same Tightest bend are of one stock. One kerf is lost between neighboring pieces, and the offcut is
-what's left after one more. The plan takes the longest piece first, and cuts each from the first
-board that has room, so the order of holes and rails doesn't change how many boards it takes.
+**A crew that buys and cuts just what the order says has every ticked rail at full length.** Holes
+with the same Tightest bend are of one *stock*, and share boards. One kerf, the width of a saw cut,
+is lost between neighboring pieces, and the offcut is what's left after one more. The plan takes the
+longest piece first, and cuts each from the first board that has room, so the order of holes and
+rails doesn't change how many boards it takes.
 
-- *Proved:* The pieces of every ticked rail add up to at least its cut length. Each is on just one
-  board, which is of its hole's stock, and nothing else is cut. Every board has a piece, has room
-  for its pieces and the kerfs between them, and has the right offcut. The stocks are in order of
-  their tightest bend, each with its own length, price and trim.
-- *Only tested:* That the plan takes no more boards than that carpenter's way, in any order of holes
-  and rails. So are the costs, and which holes are named at the top.
+- *Proved:* The pieces of every ticked rail add up to at least its cut length. Each is cut once, from
+  a board of its hole's stock, and nothing else is cut. Every board has a piece, has room for its
+  pieces and the kerfs between them, and has the right offcut. The stocks are in order of their
+  tightest bend, each with its own length, price and trim.
+- *Only tested:* The costs, which holes the order warns of, and how many boards it takes, in any
+  order of holes and rails. The proofs alone would allow a board for every piece.
 
 **No piece has any of a trimmed end in it.** A stock's End trim comes off both ends of each of its
 boards, and is waste. It includes its own saw cut, so it costs no kerf. The last piece may end
 exactly at the far trim, and the offcut leaves out both. Boards are still bought, priced and drawn at
 their full length. A trim never changes a count of putts or a rating.
 
-- *Proved:* Marked out from a board's near trim, with a kerf between each two, all of its pieces lie
-  between its trims. Its offcut is what's left before the far one.
-- *Only tested:* The drawing, the line that says to trim, and the cost. So is that the count of putts
-  stays the same, though a trim isn't part of the layout that it's proved to depend on.
+- *Proved:* With a kerf between each two, all of a board's pieces fit between its trims, and its
+  offcut includes neither trim.
+- *Only tested:* The drawing, the line that says to trim, the cost, and that a trim changes no count
+  of putts.
 
 **Work on one hole leaves the others alone.**
 
 - *Proved:* Changing, ticking, adding or deleting a hole keeps every other, in order and with its
-  tick, and keeps the order's figures. A new hole is ticked. When a course takes another tab's
-  holes, its open hole stays open, if it's unchanged or is the only one that changed.
+  tick, and keeps the order's figures. A new hole is ticked. When this tab takes another's changes,
+  the same hole stays open if it's the only one that changed. If it didn't change, then it or an
+  exact copy of it is open.
 - *Only tested:* That Undo and Redo open the hole that they change, if only by its tick, and that
   they leave the same one open when they change one of the order's figures.
 
@@ -162,9 +174,6 @@ isn't saved either.
 - *Checked by the compiler:* Only one function saves anything.
 - *Only tested:* That it keeps these rules. A browser has no lock on its storage, so if two tabs save
   within a few milliseconds of each other, one change may be lost.
-
-Everything that the page itself draws, prints and saves is only tested, including the marks on the
-plan.
 
 ## Other things that you'd notice
 
