@@ -64,3 +64,11 @@ pub fn open_with(course: Course) -> BrowserTab {
   tab.visit("/")
   tab
 }
+
+// How many pixels down the page has been scrolled.
+pub fn scrolled(tab: BrowserTab) -> F64 { -tab.bounding_box(css("html")).y }
+
+// The wheel leaves the focus where it is.
+pub fn scroll_to(tab: BrowserTab, top: F64) {
+  tab.scroll_by(css("html"), 0.0, top.round() - scrolled(tab))
+}
