@@ -164,6 +164,14 @@ their full length. A trim never changes a count of putts or a rating.
 - *Only tested:* That Undo and Redo open the hole that they change, if only by its tick, and that
   they leave the same one open when they change one of the order's figures.
 
+**The arrows, Delete and Backspace never change a part of a hole that's off the screen.** The arrows
+scroll the page instead. A knob is off the screen when its middle is, or when zooming has taken it
+out of the plan's frame. A rail that was picked by its board is off it when all of it is. Up and Down
+don't step a field that's out of sight, or a figure of something that is. With the focus in the build
+sheet or the order, those keys never change a hole.
+
+- *Only tested:* All of this, for each kind of knob and field, on both sides of the screen's edge.
+
 **What's been saved wins,** so opening a hole never loses it. If another tab has changed the holes,
 their ticks or the order's figures, this one takes them before it saves anything. It drops any
 changes of its own that weren't saved, with a notice that stays until it's dismissed. Otherwise it

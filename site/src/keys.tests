@@ -136,6 +136,11 @@ test "a knob that's zoomed out of the plan's frame is out of sight too" {
   expect tab.is_disabled("Undo")
   tab.press_in("Rail C bend", "down")
   expect tab.is_enabled("Undo")
+
+  // The arrows then scroll the page, and don't pan the plan.
+  scroll_to(tab, 700.0)
+  tab.press("down")
+  expect scrolled(tab) > 700.0
 }
 
 test "so is a field that has gone under the plan on a narrow screen" {

@@ -5,6 +5,7 @@
   align-items: start;
   gap: 1.25rem 2rem;
   padding: 1.25rem;
+  outline: none;
 }
 
 header, .cuts, .pieces, .offsets { grid-column: 1 / -1; }

@@ -4,6 +4,7 @@ import ../rules/handles { Handle }
 import ../rules/vector { Vector }
 import ../state/workshop
 import ./paths
+import ./sight
 
 // These go under the rails, and light them up.
 pub view Grips() {
@@ -71,7 +72,8 @@ fn grab(handle: Handle, event: PointerEvent) {
   if event.button == 0 { workshop.grab(handle, event.id, pointer_place(event)) }
 }
 
-// An arrow key moves whatever is selected by an inch, or by a quarter with Shift held.
+// An arrow key moves whatever is selected by an inch, or by a quarter with Shift held. If that's
+// out of sight, the key is left to scroll the page.
 pub fn nudge_by_key(event: KeyEvent) {
   handle = workshop.selected else return
   (x, y) = match event.key {
@@ -82,6 +84,7 @@ pub fn nudge_by_key(event: KeyEvent) {
     else => return
   }
 
+  if not sight.shows_selected() { return }
   event.prevent_default()
   event.stop_propagation()
   _ = workshop.nudge(handle, Vector { x, y } * if event.shift { 0.25 } else { 1.0 })

@@ -2,6 +2,7 @@ import ../rules/materials { Materials, Stock, Tenths }
 import ../rules/layout { Layout }
 import ../state/workshop
 import ./figure_field { FigureField }
+import ./sight
 
 fn use(materials: Materials) { workshop.set_layout(Layout { ..workshop.layout, materials }) }
 
@@ -56,6 +57,11 @@ pub view MaterialsForm() {
       value={@stock}
       on.change={
         if value is some(chosen) { use(Materials { ..@now, bend_limit: chosen.bend_limit }) }
+      }
+      on.keydown={
+        if event.key.starts_with("Arrow") and not sight.shows_focused_field() {
+          sight.scroll_instead(event)
+        }
       }
     >
       <option value="" disabled>"Choose a typical bend…"</option>

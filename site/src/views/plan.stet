@@ -8,7 +8,7 @@ import ./scenery { Cup, Ground, Rails, Tee }
 
 // The whole drawing follows a drag, since a stake's own knob goes when it joins another.
 pub view Plan() {
-  <Zoomable label="Plan of the hole" most={4.0} class="frame">
+  <Zoomable id="plan-frame" label="Plan of the hole" most={4.0} class="frame">
     <svg
       id="plan"
       viewBox={scenery.view_box}

@@ -7,7 +7,7 @@ import ../rules/vector { Vector }
 import ./paths
 
 // There's room round the plot for its rulers, in inches.
-const margin = 9
+pub const margin = 9
 
 pub const view_width = width_inches + 2 * margin
 pub const view_box = "{-margin} {-margin} {view_width} {depth_inches + 2 * margin}"

@@ -8,6 +8,7 @@ import ./build_sheet
 import ./holes { Holes }
 import ./inspector { remove_selected_rail }
 import ./lumber_order
+import ./sight
 
 type Shortcut = undo | redo | let_go | remove_rail
 
@@ -28,7 +29,7 @@ pub fn run_shortcut(event: KeyEvent) {
     :undo => clubhouse.step_back()
     :redo => clubhouse.step_forward()
     :let_go => workshop.cancel_drag()
-    :remove_rail => remove_selected_rail()
+    :remove_rail => if sight.shows_selected() and not sight.is_in_sheet_or_order() { remove_selected_rail() }
   }
 }
 
