@@ -39,3 +39,68 @@ test "a figure may have its own mark, and Up still steps one" {
   enter(tab, "Tightest bend", "48")
   expect tab.texts(css("#plan .unbuildable text")) == ["B", "D"]
 }
+
+test "every field takes its own mark and no other, whether it's typed or pasted" {
+  set_time_limit(240s)
+  (knob, field, number, marked) = each(
+    ("Tee", "Carpet roll", "12.0", "12'"),
+    ("Tee", "Rail rebound", "55", "55%"),
+    ("Tee", "Rail drag", "12", "12%"),
+    ("Tee", "Tightest bend", "12", `12"`),
+    ("Tee", "From left", "60", `60"`),
+    ("Tee", "From top", "100", `100"`),
+    ("Rail A bend", "Bow", "55", `55"`),
+    ("Tee", "Board length", "16", "16'"),
+    ("Tee", "Price per board", "12.50", "$12.50"),
+    ("Tee", "End trim", "3", `3"`),
+    ("Tee", "Saw kerf", "0.25", `.25"`),
+    ("Tee", "Spare", "3", `3"`),
+  )
+
+  tab = open_tab("/")
+  tab.focus(knob)
+  kept = tab.value(field)
+  digits = marked.trim_chars(ascii_set(`$%'"`))
+  entries: List<Text> = [
+    "${digits}", "{digits}%", "{digits}'", "{digits}\"", "{digits} in", "{digits}½", "{digits}e0",
+    "0,{digits}", "0 {digits}", "0/{digits}",
+  ]
+  for is_pasted in [false, true] {
+    for text in entries.filter(it => it != marked) + [" {marked} "] {
+      tab.type(field, if is_pasted { "" } else { text })
+      if is_pasted { tab.paste(field, text) }
+      tab.press("enter")
+      is_taken = text.trim() == marked
+      expect tab.value(field) == if is_taken { number } else { kept }
+      expect tab.is_enabled("Undo") == is_taken
+    }
+
+    tab.click("Undo")
+  }
+}
+
+test "Up and Down step a figure from what its field shows, and no further than its range" {
+  set_time_limit(120s)
+  tab = open_tab("/")
+  tab.focus("Tee")
+  for (field, typed, key, expected) in [
+    ("Carpet roll", "10.2", "up", "10.3"),
+    ("Rail rebound", "70", "down", "69"),
+    ("From left", "52.25", "up", "53.25"),
+    ("Price per board", "0.56", "up", "0.57"),
+    ("Saw kerf", "0.125", "up", "0.25"),
+    ("Board length", "11", "up", "12"),
+    ("Spare", "6", "up", "2"),
+    ("End trim", "0", "down", "0"),
+    ("Rail drag", "20%", "up", "21"),
+    ("From top", "5'6", "up", "90"),
+  ] {
+    tab.type(field, typed)
+    tab.press(key)
+    expect tab.value(field) == expected
+    tab.press("tab")
+    expect tab.value(field) == expected
+  }
+
+  expect tab.is_visible("From top: Enter from 0 to 144 inches.")
+}
