@@ -172,6 +172,16 @@ sheet or the order, those keys never change a hole.
 
 - *Only tested:* All of this, for each kind of knob and field, on both sides of the screen's edge.
 
+**A figure is read as the number that was typed, or else it's refused.** Typed or pasted, it has to
+be a plain decimal number, with at most its field's own mark: `$` before a price, or after the number
+`%` for a percentage, `"` for inches or `'` for feet. Spaces round the number or its mark don't
+matter. So `66"` and `$9.50` are taken, but `5'6`, `1/2`, `9,50` and `1e2` aren't, though the page
+prints feet and fractions. A refusal gives the field's range, and the old figure stays. Up and Down
+step a figure.
+
+- *Proved:* A number that's read or stepped is within its field's range.
+- *Only tested:* Which entries are taken, and as what number.
+
 **What's been saved wins,** so opening a hole never loses it. If another tab has changed the holes,
 their ticks or the order's figures, this one takes them before it saves anything. It drops any
 changes of its own that weren't saved, with a notice that stays until it's dismissed. Otherwise it
@@ -195,8 +205,9 @@ isn't saved either.
   playable" or shut off, and Undo takes it back.
 - A stake joins another that it's dropped on, or that the arrow keys take it exactly over. Only Undo
   or removing a rail parts them. A sharp joint is two boards, and is never marked as unbuildable.
-- A typed figure that's out of range is refused with both ends of its range. Within its range, a bow
-  is still cut down to a half circle, and refused if the rail would leave the plot.
+- A typed figure that's out of range is refused with both ends of its range. Within its range, a
+  place or a bow goes to the nearest quarter inch. A bow is still cut down to a half circle, and
+  refused if the rail would leave the plot.
 - A course is kept in one browser, with no file. A link saves one hole, and a deleted hole is gone
   after a reload.
 - Every hole begins ticked, even a copy or one from a link. A link carries no tick and none of the

@@ -1,25 +1,41 @@
+import browser
 import widgets/toasts
 import ../rules/figures { Figure }
 import ./sight
 
-// The field's value is text, since one that's a number refuses an entry without saying its range.
+// This is a text field, since a browser's number field drops the marks from 5'6 or 1/2 as they're
+// typed, and gives what's left.
 pub view FigureField(figure: Figure, shown: Str, on.accept: F64) {
-  fn submit(typed: Str) {
-    number = figure.read(typed)
-      else return toasts.show("{figure.label}: {figure.advice()}", kind: :warning)
+  fn submit(reading: F64?) {
+    number = reading else return toasts.show("{figure.label}: {figure.advice()}", kind: :warning)
     on.accept(number)
   }
 
+  fn step(typed: Str, event: KeyEvent) {
+    if event.ctrl or event.alt or event.meta { return }
+    steps = match event.key {
+      "ArrowUp" => 1.0
+      "ArrowDown" => -1.0
+      else => return
+    }
+
+    if not sight.shows_focused_field() { return sight.scroll_instead(event) }
+    event.prevent_default()
+
+    // Only a change event clears what was typed, and this step may leave the figure as it was.
+    if document.active_element?.as<HTMLInputElement>() is some(field) { field.value = shown }
+    submit(figure.stepped(typed, steps))
+  }
+
+  // A phone's decimal keypad may have no minus sign.
   <input
     aria-label={figure.label}
-    type="number"
-    step={figure.grain.step}
+    role="spinbutton"
+    aria-valuenow={shown}
+    inputmode={if figure.least < 0 { "text" } else { "decimal" }}
+    autocomplete="off"
     value={shown}
-    on.change={submit(value)}
-    on.keydown={
-      if event.key is "ArrowUp" | "ArrowDown" and not sight.shows_focused_field() {
-        sight.scroll_instead(event)
-      }
-    }
+    on.change={submit(figure.read(value))}
+    on.keydown={step(value, event)}
   />
 }
