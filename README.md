@@ -182,6 +182,12 @@ step a figure.
 - *Proved:* A number that's read or stepped is within its field's range.
 - *Only tested:* Which entries are taken, and as what number.
 
+**Touching the plan never moves the page,** so a knob stays under the finger that drags it. A finger
+on the plan doesn't scroll, so the plan always leaves room on a phone for a swipe that does. That's
+under it when the phone is upright, and at each side when it's sideways.
+
+- *Only tested:* All of this, in Chromium's touch emulation at twelve sizes, and not on a real phone.
+
 **What's been saved wins,** so opening a hole never loses it. If another tab has changed the holes,
 their ticks or the order's figures, this one takes them before it saves anything. It drops any
 changes of its own that weren't saved, with a notice that stays until it's dismissed. Otherwise it

@@ -110,7 +110,7 @@ test "on any phone, wherever the page is, there's room for a thumb to swipe it u
       scroll_to(tab, depth)
       (x, y, room) = clear_place(tab, F64(width), F64(height))
       expect room >= 44.0
-      swipe(tab, x, y, y - distance)
+      swipe(tab, x, y + distance / 2.0, y - distance / 2.0)
       expect (scrolled(tab) - depth.round()) * distance > 0.0
     }
   }

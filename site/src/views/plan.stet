@@ -1,4 +1,5 @@
 // The hole from above.
+import browser
 import extra/zoomable { Zoomable }
 import ../state/workshop
 import ./knobs { Grips, Knobs, nudge_by_key, pointer_place }
@@ -46,7 +47,8 @@ action select_pressed(is_touch: Bool) {
   restart if running
 
   if is_touch {
-    Window.focus("plan")
+    // `Window.focus` would scroll the page under the finger.
+    document.query_selector("#plan")?.focus(prevent_scroll: true)
     await next_draw()
   }
 
