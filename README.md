@@ -12,7 +12,7 @@ out. The materials' starting figures are guesses, so measure your own.
 
     stet run --watch    # serves it on this computer
     stet prove          # proves the claims
-    stet test           # runs the tests, some of them in Chromium
+    stet test           # runs the tests, which need Chromium for the page
     stet release        # writes the site to site/dist, which works from any folder
 
 **A question for the owner:** may the piece before a rail's last be under 2 feet? It can be only if
@@ -214,6 +214,8 @@ isn't saved either.
 - A typed figure that's out of range is refused with both ends of its range. Within its range, a
   place or a bow goes to the nearest quarter inch. A bow is still cut down to a half circle, and
   refused if the rail would leave the plot.
+- The row of tabs brings the open hole's whole tab into view, and never scrolls the page to do it. A
+  name that's wider than the row is cut short there.
 - A course is kept in one browser, with no file. A link saves one hole, and a deleted hole is gone
   after a reload.
 - Every hole begins ticked, even a copy or one from a link. A link carries no tick and none of the

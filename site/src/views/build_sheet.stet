@@ -36,7 +36,13 @@ pub action print() {
 pub view BuildSheet() {
   live makeups = takeoff.makeups(clubhouse.course.open, workshop.layout, clubhouse.course.lumber)
 
-  <section id="sheet" class="panel" class.screen-only={paper.has_order} aria-label="Build sheet" tabindex="-1">
+  <section
+    id="sheet"
+    class="panel"
+    class.screen-only={paper.has_order}
+    aria-label="Build sheet"
+    tabindex="-1"
+  >
     <header>
       <h2>"Build sheet for hole {clubhouse.course.open + 1}, {clubhouse.hole.name}"</h2>
       <button on.click={print()}><Icon name={icons.printer}/>"Print this sheet"</button>

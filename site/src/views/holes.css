@@ -1,8 +1,10 @@
 nav { display: flex; align-items: center; gap: 0.15rem; min-width: 0; }
 
-nav :global([role="tablist"]) { gap: 0.15rem; margin: 0; overflow-x: auto; border: 0; box-shadow: none; scrollbar-width: thin; }
+/* The padding allows for a scroll's being rounded to whole pixels. */
+nav :global([role="tablist"]) { gap: 0.15rem; margin: 0; padding-inline: 2px; overflow-x: auto; border: 0; box-shadow: none; scrollbar-width: thin; }
 nav :global([role="tab"]) {
   flex: none;
+  max-width: 100%;
   min-height: 2rem;
   padding: 0 0.8rem;
   border: 0;
@@ -12,6 +14,7 @@ nav :global([role="tab"]) {
 }
 nav :global([role="tab"][aria-selected="true"]) { background: #ffffff24; color: white; }
 b { color: var(--gold); }
+.name { overflow: hidden; text-overflow: ellipsis; }
 
 @media (max-width: 56rem) {
   nav { order: 1; width: 100%; }

@@ -1,5 +1,7 @@
 // The tabs for the course's holes, and the menus that add and manage them.
+import browser
 import icons { Icon }
+import page
 import widgets/dialog { Dialog }
 import widgets/menus { Menu, MenuItem }
 import widgets/tabs { Tabs }
@@ -19,6 +21,17 @@ pub view Holes() {
     @is_renaming = false
   }
 
+  // A new name, or a new size of window, can also push the tab out of the row.
+  task follow_open_tab {
+    restart on clubhouse.course
+
+    loop {
+      await next_draw()
+      reveal_open_tab()
+      await Window.wait_for(["resize"])
+    }
+  }
+
   <nav>
     <Tabs
       id="holes"
@@ -27,7 +40,9 @@ pub view Holes() {
       selected={clubhouse.course.open}
       on.select={clubhouse.open(value)}
     >
-      view label(index) { <b>"{index + 1}"</b> " {@holes.get(index)?.name else ""}" }
+      view label(index) {
+        <b>"{index + 1}"</b> <span class="name">" {@holes.get(index)?.name else ""}"</span>
+      }
     </Tabs>
     <Menu
       class="ghost icon on-green"
@@ -48,6 +63,15 @@ pub view Holes() {
     </Menu>
   </nav>
   if @is_renaming { <Rename on.close={@is_renaming = false}/> }
+}
+
+// `Window.scroll_into_view` would scroll the page too.
+fn reveal_open_tab() {
+  (some(row), some(tab)) =
+    (page.rect("#holes"), page.rect("#holes [aria-selected='true']")) else return
+  hidden_left = max(row.x - tab.x, 0.0)
+  hidden_right = max(tab.x + tab.width - row.x - row.width, 0.0)
+  document.query_selector("#holes")?.scroll_by(left: hidden_right.ceil() - hidden_left.ceil())
 }
 
 view Rename(on.close) {
