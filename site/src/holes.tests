@@ -2,9 +2,9 @@ import codec
 import json
 import random
 import test_tabs { BrowserTab, css, open_blank_tab, open_tab, role, wait }
-import ./page_helpers { from_menu, hold, is_at, saved_course, score }
+import ./page_helpers { enter, from_menu, hold, is_at, open_with, saved_course, score }
 import ./rules/course { Course, Hole }
-import ./rules/helpers { Clutter }
+import ./rules/helpers { Clutter, board, ten_footer }
 import ./rules/materials { Materials }
 import ./rules/survey { Survey }
 
@@ -161,6 +161,36 @@ test "a link carries no tick, and changes none" {
   expect (try saved_course(tab)).holes.last() == Hole(:lane)
 }
 
+// Its only rail is along the top of the plot, and a positive bow is outward.
+fn edge_hole(bow: Int) -> Hole {
+  Hole { name: "Edge", layout: ten_footer([board(0, 0, 288, 0, bow)]) }
+}
+
+fn link_to(hole: Hole) -> Text { "/#hole={codec.base64_url(json.encode(hole))}" }
+
+test "a link with a rail that's far off the plot is damaged, but an inch off is allowed" {
+  set_time_limit(120s)
+  tab = open_tab(link_to(edge_hole(144)))
+  expect tab.is_visible("That link is damaged. Ask for it again.")
+  expect holes(tab).size == 3 and tab.is_disabled("Undo")
+  tab.visit(link_to(edge_hole(-144)))
+  expect holes(tab).size == 4 and tab.texts(css(".cuts tbody strong")) == [`37' 8⅜"`]
+  tab.visit(link_to(edge_hole(1)))
+  expect holes(tab).size == 5
+}
+
+test "a saved course that has such a rail still opens, and can be put right" {
+  set_time_limit(120s)
+  tab = open_with(Course { holes: [edge_hole(144)], open: 0 })
+  expect holes(tab) == ["1 Edge"] and tab.texts(css(".cuts tbody strong")) == [`37' 8⅜"`]
+  tab.visit(link_to(edge_hole(-144)))
+  expect holes(tab) == ["1 Edge", "2 Edge"]
+  tab.click("1 Edge")
+  tab.focus("Rail A bend")
+  enter(tab, "Bow", "0")
+  expect tab.texts(css(".cuts tbody strong")) == [`24' 0"`]
+}
+
 // These rails are so lively that a putt banks many times, which magnifies any difference.
 test "the page counts a pinball machine of a hole just as native code does" {
   set_time_limit(120s)
@@ -169,6 +199,6 @@ test "the page counts a pinball machine of a hole just as native code does" {
   layout = Clutter { rails, tee: 1, cup: 2, materials }.layout()
   count = (try Survey.of(layout)).drop_count
 
-  tab = open_tab("/#hole={codec.base64_url(json.encode(Hole { name: "Pinball", layout }))}")
+  tab = open_tab(link_to(Hole { name: "Pinball", layout }))
   expect count > 1000 and score(tab)[2] == "{count.with_commas()} of 36,000"
 }
