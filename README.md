@@ -188,6 +188,13 @@ under it when the phone is upright, and at each side when it's sideways.
 
 - *Only tested:* All of this, in Chromium's touch emulation at twelve sizes, and not on a real phone.
 
+**A link with a rail that's more than an inch off the plot is refused as damaged,** and adds nothing.
+That's measured to the rail's center line. Every link to a hole that was shaped on the page opens. A
+saved course that already has such a rail opens too, but a link to that hole is refused until the
+rail is put right.
+
+- *Only tested:* All of this, on generated rails, splits and long sessions of shaping.
+
 **What's been saved wins,** so opening a hole never loses it. If another tab has changed the holes,
 their ticks or the order's figures, this one takes them before it saves anything. It drops any
 changes of its own that weren't saved, with a notice that stays until it's dismissed. Otherwise it

@@ -92,12 +92,14 @@ pub fn Arc.sweep_to(self, point: Vector, eye: Vector) -> F64 {
 }
 
 // A rail's ends are always on the plot, so only the four extremes of its circle can be off it.
-pub fn Arc.is_on_plot(self) -> Bool {
+// They may be off by `leeway` inches.
+pub fn Arc.is_on_plot(self, leeway: F64 = 0.0) -> Bool {
   circle = @circle else return true
   [(1.0, 0.0), (-1.0, 0.0), (0.0, 1.0), (0.0, -1.0)].all(((x, y)) => {
     extreme = circle.center + Vector { x, y } * circle.radius
     (across, down) = (extreme.x.round_to(3), extreme.y.round_to(3))
-    is_on = 0.0 <= across <= F64(width_inches) and 0.0 <= down <= F64(depth_inches)
+    is_on = -leeway <= across <= F64(width_inches) + leeway
+      and -leeway <= down <= F64(depth_inches) + leeway
     is_on or not @is_beside(extreme)
   })
 }

@@ -4,11 +4,15 @@ import codec
 import json { Json }
 import router
 import widgets/toasts
+import ../rules/arc { Arc }
 import ../rules/course { Hole, Name }
 import ../rules/layout { Layout }
 import ./clubhouse
 
 const prefix = "hole="
+
+// A link's rails may be this many inches off the plot, since splitting one can leave it a hair off.
+const leeway = 1.0
 
 // A hole's tick belongs to the course that it's in, so a link leaves it out.
 data Shared { name: Name, layout: Layout }
@@ -60,5 +64,8 @@ fn receive(code: Str) {
 
 fn decode(code: Str) -> Shared? {
   bytes = try codec.from_base64(code)
-  json.try_decode<Shared>(try bytes.utf8())
+  shared = try json.try_decode<Shared>(try bytes.utf8())
+
+  // This isn't a rule of the type, since a course that was saved with such a rail has to open.
+  if shared.layout.rails.all(rail => Arc(rail).is_on_plot(leeway: leeway)) { shared } else { none }
 }
