@@ -15,10 +15,10 @@ out. The materials' starting figures are guesses, so measure your own.
     stet test           # runs the tests, which need Chromium for the page
     stet release        # writes the site to site/dist, which works from any folder
 
-**A question for the owner:** may the piece before a rail's last be under 2 feet? It can be only if
-4-foot boards are trimmed. With 6 inches off each end, a rail of 3' 1" and no spare is 1' 1" and then
-2' 0". That's the rule for splices as it was given, so it stands. Making both 2 feet would leave the
-rail longer than its spare allows.
+**A question for the owner:** should a place or a bow be refused if the plan can't keep it exactly?
+Each is read as the number that was typed, but then goes to the nearest quarter inch, and a bow is cut
+down to a half circle. So 52.1 in From left becomes 52, and the field shows that. Those rules were
+there already, and no fault named them, so they stand.
 
 ## Using it
 
@@ -37,7 +37,7 @@ rail longer than its spare allows.
 
 The arrow keys move the knob that has the focus by an inch, or a quarter with Shift. Enter goes from
 a knob to its figures. Delete removes a rail, Escape cancels a drag, and Ctrl+Z and Ctrl+Shift+Z undo
-and redo.
+and redo. Type a figure as a plain decimal, such as 66 or 0.5, and not as 5'6 or 1/2.
 
 ## The rules that it keeps
 
@@ -124,7 +124,7 @@ play until it's six inches off the plot, so it can go round a rail that ends at 
 but the last are whole boards. A whole board is what's left between its trims, so a trim can move a
 splice or add one. The Spare is added to the last piece, as far as a board allows. If a spliced
 rail's last piece is then under 2 feet, it becomes 2 feet, and the one before gives up the
-difference.
+difference. On trimmed 4-foot boards, that can leave the one before under 2 feet.
 
 - *Proved:* Given a rail's cut length, its pieces follow that rule, and none is longer than a board.
   Every piece of a spliced rail is over a foot, and is at least 2 feet unless it's from a 4-foot

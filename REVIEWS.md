@@ -1,5 +1,8 @@
 # Reviews
 
+Each review describes the page as it was then. Both bugs, and points 1, 10 and 13, have since been
+fixed. The owner has settled that the other points stay as built.
+
 ## 2027-01-08, at 08a6cd2
 
 One bug. None was found in the physics, the build sheet's figures or the order's sums.
