@@ -156,3 +156,19 @@ test "so is a field that has gone under the plan on a narrow screen" {
   tab.press("down")
   expect tab.value("Carpet roll") == "9.9"
 }
+
+test "Backspace and Delete edit a figure only while its field is in sight" {
+  set_time_limit(120s)
+  (caret, key, edited) = each(("end", "backspace", "6"), ("home", "delete", "0"))
+  tab = open_tab("/")
+  tab.focus("Rail A bend")
+  tab.press_in("Bow", caret)
+  scroll_to(tab, 900.0)
+  for pressed in [key, "enter"] { tab.press(pressed) }
+  expect tab.value("Bow") == "60" and tab.is_disabled("Undo")
+
+  // A figure can still be typed when there's no room on the screen for its rail too.
+  scroll_to(tab, 500.0)
+  for pressed in [caret, key, "enter"] { tab.press(pressed) }
+  expect tab.value("Bow") == edited and tab.is_enabled("Undo")
+}
