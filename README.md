@@ -16,9 +16,9 @@ out. The materials' starting figures are guesses, so measure your own.
     stet release        # writes the site to site/dist, which works from any folder
 
 **A question for the owner:** should a place or a bow be refused if the plan can't keep it exactly?
-Each is read as the number that was typed, but then goes to the nearest quarter inch, and a bow is cut
-down to a half circle. So 52.1 in From left becomes 52, and the field shows that. Those rules were
-there already, and no fault named them, so they stand.
+Each is read as the number that was typed, but then goes to the nearest quarter inch, and a bow is
+cut down to a half circle. So 52.1 in From left becomes 52, and the field shows that. Those rules
+were there already, and no fault named them, so they stand.
 
 ## Using it
 
@@ -36,8 +36,8 @@ there already, and no fault named them, so they stand.
 - **Keep a course** of up to 18 holes, which is saved in the browser. A link sends a copy of one.
 
 The arrow keys move the knob that has the focus by an inch, or a quarter with Shift. Enter goes from
-a knob to its figures. Delete removes a rail, Escape cancels a drag, and Ctrl+Z and Ctrl+Shift+Z undo
-and redo. Type a figure as a plain decimal, such as 66 or 0.5, and not as 5'6 or 1/2.
+a knob to its figures. Delete removes a rail, Escape cancels a drag, and Ctrl+Z and Ctrl+Shift+Z
+undo and redo. Type a figure as a plain decimal, such as 66 or 0.5, and not as 5'6 or 1/2.
 
 ## The rules that it keeps
 
@@ -166,18 +166,18 @@ their full length. A trim never changes a count of putts or a rating.
 
 **The arrows, Delete and Backspace never change a part of a hole that's off the screen.** The arrows
 scroll the page instead. A knob is off the screen when its middle is, or when zooming has taken it
-out of the plan's frame. A rail that was picked by its board is off it when all of it is. Up and Down
-don't step a field that's out of sight, or a figure of something that is. With the focus in the build
-sheet or the order, those keys never change a hole.
+out of the plan's frame. A rail that was picked by its board is off it when all of it is. None of
+those keys changes a field that's out of sight, and Up and Down don't step the figure of a knob or a
+rail that is. With the focus in the build sheet or the order, they never change a hole.
 
 - *Only tested:* All of this, for each kind of knob and field, on both sides of the screen's edge.
 
 **A figure is read as the number that was typed, or else it's refused.** Typed or pasted, it has to
-be a plain decimal number, with at most its field's own mark: `$` before a price, or after the number
-`%` for a percentage, `"` for inches or `'` for feet. Spaces round the number or its mark don't
-matter. So `66"` and `$9.50` are taken, but `5'6`, `1/2`, `9,50` and `1e2` aren't, though the page
-prints feet and fractions. A refusal gives the field's range, and the old figure stays. Up and Down
-step a figure.
+be a plain decimal number, with at most its field's own mark: `$` before a price, or after the
+number `%` for a percentage, `"` for inches or `'` for feet. Spaces round the number or its mark
+don't matter. So `66"` and `$9.50` are taken, but `5'6`, `1/2`, `9,50` and `1e2` aren't, though the
+page prints feet and fractions. A refusal gives the field's range, and the old figure stays. Up and
+Down step a figure.
 
 - *Proved:* A number that's read or stepped is within its field's range.
 - *Only tested:* Which entries are taken, and as what number.

@@ -11,15 +11,18 @@ pub view FigureField(figure: Figure, shown: Str, on.accept: F64) {
     on.accept(number)
   }
 
-  fn step(typed: Str, event: KeyEvent) {
-    if event.ctrl or event.alt or event.meta { return }
-    steps = match event.key {
-      "ArrowUp" => 1.0
-      "ArrowDown" => -1.0
-      else => return
+  fn press_key(typed: Str, event: KeyEvent) {
+    match event.key {
+      "ArrowUp" => step(typed, 1.0, event)
+      "ArrowDown" => step(typed, -1.0, event)
+      "Backspace" | "Delete" if not sight.shows_focused_field() => event.prevent_default()
+      else => {}
     }
+  }
 
-    if not sight.shows_focused_field() { return sight.scroll_instead(event) }
+  fn step(typed: Str, steps: F64, event: KeyEvent) {
+    if event.ctrl or event.alt or event.meta { return }
+    if not sight.shows_step() { return sight.scroll_instead(event) }
     event.prevent_default()
 
     // Only a change event clears what was typed, and this step may leave the figure as it was.
@@ -36,6 +39,6 @@ pub view FigureField(figure: Figure, shown: Str, on.accept: F64) {
     autocomplete="off"
     value={shown}
     on.change={submit(figure.read(value))}
-    on.keydown={step(value, event)}
+    on.keydown={press_key(value, event)}
   />
 }

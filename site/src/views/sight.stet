@@ -32,12 +32,15 @@ fn points_of(handle: Handle, layout: Layout) -> List<Vector> {
   List.filled_by(101, i => arc.point_at(F64(i) / 100.0))
 }
 
-// On a narrow screen a field can go under the plan. One in the strip changes what's selected.
+// On a narrow screen, a field can go up under the plan.
 pub fn shows_focused_field() -> Bool {
   (some(field), some(frame)) = (page.rect(":focus"), page.rect("#plan-frame")) else return false
-  field.overlaps(window_box())
-    and not field.overlaps(frame)
-    and (shows_selected() or not page.exists("#inspector :focus"))
+  field.overlaps(window_box()) and not contains(frame, field.x, field.y + field.height)
+}
+
+// A step in one of the strip's fields moves what's selected.
+pub fn shows_step() -> Bool {
+  shows_focused_field() and (shows_selected() or not page.exists("#inspector :focus"))
 }
 
 // A field keeps the arrows for itself, so the browser wouldn't scroll for them.
