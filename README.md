@@ -15,11 +15,6 @@ out. The materials' starting figures are guesses, so measure your own.
     stet test           # runs the tests, which need Chromium for the page
     stet release        # writes the site to site/dist, which works from any folder
 
-**A question for the owner:** should a place or a bow be refused if the plan can't keep it exactly?
-Each is read as the number that was typed, but then goes to the nearest quarter inch, and a bow is
-cut down to a half circle. So 52.1 in From left becomes 52, and the field shows that. Those rules
-were there already, and no fault named them, so they stand.
-
 ## Using it
 
 - **Shape the hole.** Drag a round knob to bend a rail, a square stake to move its end, or the rail
@@ -218,9 +213,8 @@ isn't saved either.
   playable" or shut off, and Undo takes it back.
 - A stake joins another that it's dropped on, or that the arrow keys take it exactly over. Only Undo
   or removing a rail parts them. A sharp joint is two boards, and is never marked as unbuildable.
-- A typed figure that's out of range is refused with both ends of its range. Within its range, a
-  place or a bow goes to the nearest quarter inch. A bow is still cut down to a half circle, and
-  refused if the rail would leave the plot.
+- A place or a bow is read as typed, and then goes to the nearest quarter inch, so 52.1 becomes 52.
+  A bow is cut down to a half circle, and is refused if the rail would leave the plot.
 - The row of tabs brings the open hole's whole tab into view, and never scrolls the page to do it. A
   name that's wider than the row is cut short there.
 - A course is kept in one browser, with no file. A link saves one hole, and a deleted hole is gone
@@ -243,6 +237,18 @@ isn't saved either.
 - A gap in the rails is warned of if a ball fits through it, and could get to the edge of the plot.
 - A ball that goes six inches off the plot is a miss. So is one that's still rolling after 1,000
   bounces, which is about ten laps of a circle.
+
+## Limits
+
+- The page needs a web host, and doesn't open from a file. Any plain host will do.
+- Materials are for one hole, so a figure that you've measured has to be entered for each.
+- Rails may cross, and nothing warns of it.
+- Holding Delete removes one rail after another.
+- Moving a stake in and back can flatten a curve, since its bow is cut down to a half circle on the
+  way.
+- Ctrl+Z in a field undoes only its text, and not the figure that was entered.
+- A change in another browser tab ends Undo in this one.
+- Only the order says to trim the boards. The build sheet doesn't, though its pieces allow for it.
 
 ## The code
 
