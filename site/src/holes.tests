@@ -179,6 +179,20 @@ test "a link with a rail that's far off the plot is damaged, but an inch off is 
   expect holes(tab).size == 5
 }
 
+test "a full course takes no new hole, but a link to one that it has opens that" {
+  set_time_limit(120s)
+  tab = open_tab("/")
+  for _ in 3..18 { from_menu(tab, "New hole", "Dogleg") }
+  expect holes(tab).size == 18 and tab.is_disabled("New hole")
+
+  full = saved_course(tab)
+  tab.visit(link_to(Hole(:lane)))
+  expect tab.is_visible("Your course is full. Delete a hole, and open the link again.")
+  expect holes(tab).size == 18 and saved_course(tab) == full
+  tab.visit(link_to(Hole(:horseshoe)))
+  expect holes(tab).size == 18 and tab.is_visible("Build sheet for hole 2, Horseshoe")
+}
+
 test "a saved course that has such a rail still opens, and can be put right" {
   set_time_limit(120s)
   tab = open_with(Course { holes: [edge_hole(144)], open: 0 })

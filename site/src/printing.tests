@@ -42,6 +42,34 @@ test "the build sheet has each rail's pieces, and gives and marks its splices" {
   expect tab.count(css("#sheet .splice[d='M182 19L182 13']")) == 1
 }
 
+test "the build sheet gives every splice of short boards, and names the boards and the spare" {
+  tab = open_tab("/")
+  enter(tab, "Board length", "4")
+  expect tab.texts(css(".pieces tbody td:last-child")) == [
+    `4' 0", 8' 0", 12' 0", 16' 0", 20' 0" from stake 1`,
+    `4' 0" from stake 2`,
+    `4' 0", 8' 0", 12' 0" from stake 3`,
+    `4' 0" from stake 4`,
+  ]
+  expect tab.count(css("#sheet .splice")) == 10
+
+  boards = "These are from 4-foot boards."
+  spare = `Each rail's last piece has 2" to spare, as far as its board allows.`
+  measure = "Measure to a splice along the rail. The drawing has a bar across each one."
+  expect tab.texts(css(".pieces > p")) == ["{boards} {spare} {measure}"]
+  enter(tab, "Spare", "0")
+  expect tab.texts(css(".pieces > p")) == ["{boards} {measure}"]
+}
+
+test "the build sheet says that a hole has no rails, and the order has none of its pieces" {
+  tab = open_tab("/")
+  for _ in 0..4 { tab.press_in("Rail A bend", "delete") }
+  expect tab.has_text(css(".cuts"), "This hole has no rails yet.")
+  expect tab.has_text(css(".pieces"), "There's nothing to cut.")
+  expect tab.texts(css(".offsets > p")) == ["There are none on this hole."]
+  expect tab.is_visible("Total: 11 boards, for 17 pieces")
+}
+
 test "a printout has the rating and the warnings, and none of the controls" {
   tab = open_tab("/")
   tab.click("3 Keyhole")

@@ -1,5 +1,5 @@
 // A figure is taken as the number that was typed, or else it's refused.
-import test_tabs { css, open_tab, wait }
+import test_tabs { BrowserTab, css, open_tab, wait }
 import ./page_helpers { enter, purchases, score }
 
 with test_tabs
@@ -103,4 +103,56 @@ test "Up and Down step a figure from what its field shows, and no further than i
   }
 
   expect tab.is_visible("From top: Enter from 0 to 144 inches.")
+}
+
+test "Ctrl+Up leaves a figure as it is, and Shift+Up steps it" {
+  tab = open_tab("/")
+  tab.press_in("Board length", "ctrl+up")
+  expect tab.value("Board length") == "12" and tab.is_disabled("Undo")
+  tab.press("shift+up")
+  expect tab.value("Board length") == "13"
+}
+
+// The words that are shown round a field.
+fn caption(tab: BrowserTab, field: Str) -> Text {
+  tab.texts(css("label:has(input[aria-label='{field}'])")).join("").words().list().join(" ")
+}
+
+test "each field shows its label, any hint, and its unit" {
+  set_time_limit(120s)
+  tab = open_tab("/")
+  for (knob, field, rest) in [
+    ("Tee", "Carpet roll", "How far a ball runs off a ramp that's 10 inches high ft"),
+    ("Tee", "Rail rebound", "The speed that it keeps after a head-on hit %"),
+    ("Tee", "Rail drag", "The speed that it loses riding round a quarter turn %"),
+    ("Tee", "Tightest bend", "The smallest radius. Try an offcut before you buy. in"),
+    ("Tee", "From left", "in"),
+    ("Tee", "From top", "in"),
+    ("Rail A bend", "Bow", "in"),
+    ("Tee", "Board length", "ft"),
+    ("Tee", "Price per board", "$"),
+    ("Tee", "End trim", "Off each end, with its saw cut in"),
+    ("Tee", "Saw kerf", "What a cut takes away. ⅛ is 0.125. in"),
+    ("Tee", "Spare", "Left on each rail for fitting its joints in"),
+  ] {
+    tab.focus(knob)
+    expect caption(tab, field) == "{field} {rest}"
+  }
+}
+
+test "a place or a bow goes to the nearest quarter inch, and a bow to a half circle, unremarked" {
+  tab = open_tab("/")
+  tab.focus("Tee")
+  for (typed, shown) in [("52.1", "52"), ("52.125", "52.25")] {
+    enter(tab, "From left", typed)
+    expect tab.value("From left") == shown
+  }
+
+  tab.focus("Rail C bend")
+  enter(tab, "Bow", "-100")
+  expect tab.value("Bow") == "-74"
+  expect tab.texts(css("#inspector .facts span")) == [`19' 4½" long`, `6' 2" radius`]
+  expect tab.texts(css(".cuts tbody :is(th, td)"))[14..20]
+    == ["C", "3 to 4", `19' 4½"`, `12' 4"`, `74"`, `6' 2"`]
+  expect tab.count(css("[data-kind]")) == 0
 }

@@ -82,3 +82,19 @@ test "a tee outside the rails gets both warnings" {
   place(tab, "Tee", 60, 120)
   expect score(tab)[0] == "No ace" and warnings(tab) == [shut_off, gap]
 }
+
+test "the scorecard, the order and the printed sheet give one reason that a hole isn't playable" {
+  set_time_limit(120s)
+  (knob, x, y, reason) = each(
+    ("Tee", 236, 88, "The tee is in the cup. Move them apart."),
+    ("Cup", 144, 17, "The cup is too close to a rail. Leave room for a ball between them."),
+  )
+
+  tab = open_tab("/")
+  place(tab, knob, x, y)
+  expect tab.texts(css("#scorecard :is(h2, p)")) == ["Not playable", reason]
+  expect tab.texts(css("#order .fault"))[0]
+    == "Hole 1, Rainbow. Not playable. {reason} It's still counted."
+  tab.set_printing(true)
+  expect tab.texts(css(".summary"))[0].starts_with("Not playable. {reason} Carpet roll")
+}
