@@ -29,10 +29,6 @@ html, body { background: var(--desk); }
 .panel h2 { margin: 0; font-size: 1.15rem; }
 
 .fields { display: grid; gap: 0.55rem; }
-.setting { display: grid; grid-template-columns: 1fr 6rem; align-items: center; gap: 0.75rem; }
-.setting small { display: block; color: var(--muted-foreground); font-weight: 400; line-height: 1.25; }
-.setting > span { grid-column: auto; }
-.setting input { width: 100%; min-width: 0; }
 
 .on-green { flex: none; color: white; }
 .on-green:is(:hover, [aria-expanded="true"]) { background: #ffffff24; }

@@ -26,6 +26,22 @@ test "the order's fields take just what a course can keep" {
   }
 }
 
+test "a count is shown as the number that it stands for" {
+  for n in -1200..=1200 {
+    expect Figure.spare.shown(n) == "{n}" and Figure.carpet_roll.shown(n) == "{Tenths.units(n)}"
+    expect Figure.bow.shown(n) == "{F64(n) / 4.0}" and Figure.kerf.shown(n) == "{F64(n) / 8.0}"
+  }
+
+  for cents in 0..=99_999 { expect Figure.price.shown(cents) == "{Usd.units(cents)}" }
+}
+
+test "what a field shows reads back as the same count, all through its range" {
+  figure = each(Figure.all)
+  for count in figure.count_of(F64(figure.least))..=figure.count_of(figure.most) {
+    expect figure.count_of(try figure.read(figure.shown(count))) == count
+  }
+}
+
 expect Figure.kerf.read("0.1") is none and Figure.price.read("14.995") is none
 expect Figure.rebound.read("55.5") is none and Figure.carpet_roll.read("5.55") is none
 expect Figure.from_left.read("60.125") == 60.125

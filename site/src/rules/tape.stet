@@ -8,10 +8,13 @@ pub const eighths_per_foot = 12 * eighths_per_inch
 
 pub fn nearest_eighths(inches: F64) -> Size { Int((max(inches, 0.0) * 8.0).round()) }
 
-fn in_inches(eighths: Size) -> Text {
+// Such as 55⅝, or ½.
+pub fn mixed_number(eighths: Size) -> Text {
   whole = if 0 < eighths < 8 { "" } else { "{eighths / 8}" }
-  "{whole}{fractions[eighths % 8]}\""
+  "{whole}{fractions[eighths % 8]}"
 }
+
+fn in_inches(eighths: Size) -> Text { "{mixed_number(eighths)}\"" }
 
 // Such as 55⅝".
 pub fn short(inches: F64) -> Text { in_inches(nearest_eighths(inches)) }

@@ -8,9 +8,8 @@
 }
 
 p { margin: 0; }
-label { display: flex; align-items: center; gap: 0.5rem; white-space: nowrap; }
-.input { width: 7rem; }
-.input :global(input) { width: 100%; min-width: 0; }
+#inspector :global(.figure) { display: flex; gap: 0.5rem; white-space: nowrap; }
+#inspector :global(.input) { width: 7rem; }
 .facts { display: grid; min-width: 6.5rem; font-size: 0.8rem; line-height: 1.25; }
 .way-in { display: none; }
 :global(.stage:has(.knob:focus-visible)) .way-in { display: block; }

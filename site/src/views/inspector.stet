@@ -5,8 +5,9 @@ import ../rules/arc { Arc }
 import ../rules/carpentry
 import ../rules/handles { Handle }
 import ../rules/layout { max_rails }
+import ../rules/plot { Spot }
 import ../rules/tape
-import ../rules/vector { Vector, nearest_quarters }
+import ../rules/vector { Vector }
 import ../state/workshop
 import ./figure_field { FigureField }
 
@@ -35,33 +36,26 @@ pub view Inspector() {
 }
 
 view PlaceFields(handle: Handle) {
-  live place = handle.position(workshop.layout)
+  live spot = handle.position(workshop.layout).nearest_spot()
 
-  fn move_to(x: F64, y: F64) {
-    if not workshop.nudge(handle, Vector { x, y } - @place) { refuse() }
+  fn move_to(next: Spot) {
+    if not workshop.nudge(handle, Vector.at(next) - Vector.at(@spot)) { refuse() }
   }
 
-  <Inches label="From left">
-    <FigureField figure={:from_left} shown="{@place.x}" on.accept={move_to(value, @place.y)}/>
-  </Inches>
-  <Inches label="From top">
-    <FigureField figure={:from_top} shown="{@place.y}" on.accept={move_to(@place.x, value)}/>
-  </Inches>
+  <FigureField figure={:from_left} count={@spot.x} on.accept={move_to(Spot { ..@spot, x: value })}/>
+  <FigureField figure={:from_top} count={@spot.y} on.accept={move_to(Spot { ..@spot, y: value })}/>
 }
 
 view RailFields(index: Int) {
-  live arc = Arc(workshop.layout.rails[index])
+  live rail = workshop.layout.rails[index]
+  live arc = Arc(@rail)
   live split = carpentry.with_rail_split(workshop.layout, index)
 
-  fn set_bow(bow: F64) {
-    workshop.set_layout(
-      handles.bowed(workshop.layout, index, nearest_quarters(bow)) else return refuse()
-    )
+  fn set_bow(bow: Int) {
+    workshop.set_layout(handles.bowed(workshop.layout, index, bow) else return refuse())
   }
 
-  <Inches label="Bow">
-    <FigureField figure={:bow} shown="{@arc.bow}" on.accept={set_bow(value)}/>
-  </Inches>
+  <FigureField figure={:bow} count={@rail.bow} on.accept={set_bow(value)}/>
   <p class="facts" class.danger={workshop.layout.unbuildable().has(index)}>
     <span>"{tape.long(@arc.length())} long"</span>
     <span>
@@ -78,10 +72,6 @@ view RailFields(index: Int) {
   <button class="ghost" on.click={remove_selected_rail()}>
     <Icon name={icons.trash_2}/>"Remove"
   </button>
-}
-
-view Inches(label: Str, children: view()) {
-  <label>{label} <span class="input">children() <span>"in"</span></span></label>
 }
 
 fn refuse() {

@@ -7,4 +7,4 @@ legend { margin-bottom: 0.3rem; padding: 0; font-weight: 700; }
 .ticks input { flex: none; margin: 0; }
 
 /* These fields have more digits than the materials do. */
-.fields :global(.setting) { grid-template-columns: 1fr 7.5rem; }
+.order-form :global(.figure) { grid-template-columns: 1fr 7.5rem; }

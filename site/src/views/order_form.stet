@@ -3,11 +3,9 @@ import ../rules/course { Course }
 import ../rules/lumber { Lumber, Supply, Usd }
 import ../rules/order
 import ../rules/rail { BendLimit }
-import ../rules/tape { eighths_per_inch }
 import ../state/clubhouse
 import ./cutting_plan { stock_name }
 import ./figure_field { FigureField }
-import ./materials_form { Setting }
 
 live now = clubhouse.course.lumber
 
@@ -35,20 +33,16 @@ pub view OrderForm() {
     }
     <fieldset class="fields">
       <legend>"For every stock"</legend>
-      <Setting label="Saw kerf" unit="in" hint="What a cut takes away. ⅛ is 0.125.">
-        <FigureField
-          figure={:kerf}
-          shown="{F64(@now.kerf_eighths) / F64(eighths_per_inch)}"
-          on.accept={use(Lumber { ..@now, kerf_eighths: Int(value * F64(eighths_per_inch)) })}
-        />
-      </Setting>
-      <Setting label="Spare" unit="in" hint="Left on each rail for fitting its joints">
-        <FigureField
-          figure={:spare}
-          shown="{@now.spare_inches}"
-          on.accept={use(Lumber { ..@now, spare_inches: Int(value) })}
-        />
-      </Setting>
+      <FigureField
+        figure={:kerf}
+        count={@now.kerf_eighths}
+        on.accept={use(Lumber { ..@now, kerf_eighths: value })}
+      />
+      <FigureField
+        figure={:spare}
+        count={@now.spare_inches}
+        on.accept={use(Lumber { ..@now, spare_inches: value })}
+      />
     </fieldset>
   </div>
 }
@@ -60,26 +54,20 @@ view SupplyFields(stock: BendLimit) {
 
   <fieldset class="fields" data-stock={stock}>
     <legend>{stock_name(stock)}</legend>
-    <Setting label="Board length" unit="ft">
-      <FigureField
-        figure={:board_length}
-        shown="{@supply.board_feet}"
-        on.accept={set(Supply { ..@supply, board_feet: Int(value) })}
-      />
-    </Setting>
-    <Setting label="Price per board" unit="$">
-      <FigureField
-        figure={:price}
-        shown="{@supply.price}"
-        on.accept={set(Supply { ..@supply, price: Usd.units(Int((value * 100.0).round())) })}
-      />
-    </Setting>
-    <Setting label="End trim" unit="in" hint="Off each end, with its saw cut">
-      <FigureField
-        figure={:end_trim}
-        shown="{@supply.trim_inches}"
-        on.accept={set(Supply { ..@supply, trim_inches: Int(value) })}
-      />
-    </Setting>
+    <FigureField
+      figure={:board_length}
+      count={@supply.board_feet}
+      on.accept={set(Supply { ..@supply, board_feet: value })}
+    />
+    <FigureField
+      figure={:price}
+      count={@supply.price.units}
+      on.accept={set(Supply { ..@supply, price: Usd.units(value) })}
+    />
+    <FigureField
+      figure={:end_trim}
+      count={@supply.trim_inches}
+      on.accept={set(Supply { ..@supply, trim_inches: value })}
+    />
   </fieldset>
 }
