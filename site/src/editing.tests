@@ -1,5 +1,5 @@
 import test_tabs { css, open_tab }
-import ./page_helpers { drag, enter, is_at, make_ten_footer, score }
+import ./page_helpers { drag, enter, is_at, make_ten_footer, place, score }
 import ./rules/handles { knobs }
 import ./rules/patterns { Pattern }
 
@@ -17,9 +17,7 @@ test "with the rails gone, a ten-foot putt gets the score that's expected" {
 
 test "a hole that can't be played says why, and shows no putts" {
   tab = open_tab("/")
-  tab.focus("Tee")
-  enter(tab, "From left", "144")
-  enter(tab, "From top", "15")
+  place(tab, "Tee", 144, 15)
   expect score(tab) == ["Not playable"] and tab.count(css("#plan .trails")) == 0
   expect tab.is_visible("The ball doesn't fit on the tee. Move the tee away from the rail.")
 }

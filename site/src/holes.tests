@@ -1,16 +1,16 @@
 import codec
 import json
 import random
-import test_tabs { BrowserTab, css, open_blank_tab, open_tab, role, wait }
-import ./page_helpers { enter, from_menu, hold, is_at, open_with, saved_course, score }
+import test_tabs { css, open_tab, wait }
+import ./page_helpers {
+  copy_link, enter, from_menu, hold, holes, is_at, link_to, open_with, saved_course, score,
+}
 import ./rules/course { Course, Hole }
 import ./rules/helpers { Clutter, board, ten_footer }
 import ./rules/materials { Materials }
 import ./rules/survey { Survey }
 
 with test_tabs
-
-fn holes(tab: BrowserTab) -> List<Text> { tab.texts(role(:tab)) }
 
 test "each hole keeps its own changes through a reload" {
   tab = open_tab("/")
@@ -129,9 +129,7 @@ test "a link gives a friend the same hole and score, once, beside their own" {
   set_time_limit(120s)
   (tab, friend) = (open_tab("/"), open_tab("/", browser: "friend"))
   tab.press_in("Cup", "up")
-  tab.click("Copy a link to this hole")
-  copied = try tab.copied()
-  link = "/#{try copied.cut('#').1}"
+  link = try copy_link(tab)
   for _ in 0..2 { friend.visit(link) }
   expect score(friend) == score(tab) and is_at(friend, "Cup", 236.0, 87.0)
   friend.press_in("Cup", "up")
@@ -144,20 +142,18 @@ test "a link gives a friend the same hole and score, once, beside their own" {
 
 test "a link carries no tick, and changes none" {
   set_time_limit(120s)
-  (tab, draft) = (open_blank_tab(), Course { ..Course.sample().with_tick(2, false), open: 2 })
-  tab.store(:local, "course", json.encode(draft))
-  tab.visit("/")
-  tab.click("Copy a link to this hole")
-  copied = try tab.copied()
-  code = try copied.cut('=').1
+  draft = Course { ..Course.sample().with_tick(2, false), open: 2 }
+  tab = open_with(draft)
+  link = try copy_link(tab)
+  code = try link.strip_prefix("/#hole=")
   expect json.parse(try codec.from_base64(code)).root().entries().map(it => "{it.name}")
     == ["name", "layout"]
   tab.click("1 Rainbow")
-  tab.visit("/#hole={code}")
+  tab.visit(link)
   expect saved_course(tab) == draft
 
   // Nor is one taken from a link that's been written by hand.
-  tab.visit("/#hole={codec.base64_url(json.encode(Hole { ..Hole(:lane), is_ticked: false }))}")
+  tab.visit(link_to(Hole { ..Hole(:lane), is_ticked: false }))
   expect (try saved_course(tab)).holes.last() == Hole(:lane)
 }
 
@@ -165,8 +161,6 @@ test "a link carries no tick, and changes none" {
 fn edge_hole(bow: Int) -> Hole {
   Hole { name: "Edge", layout: ten_footer([board(0, 0, 288, 0, bow)]) }
 }
-
-fn link_to(hole: Hole) -> Text { "/#hole={codec.base64_url(json.encode(hole))}" }
 
 test "a link with a rail that's far off the plot is damaged, but an inch off is allowed" {
   set_time_limit(120s)

@@ -1,8 +1,9 @@
-import codec
-import json
 import random
-import test_tabs { BrowserTab, css, open_blank_tab, open_tab, role, wait }
-import ./page_helpers { board_count, enter, from_menu, is_at, purchases, saved_course }
+import test_tabs { BrowserTab, css, open_tab, wait }
+import ./page_helpers {
+  board_count, copy_link, enter, from_menu, holes, is_at, link_to, open_with_save, purchases,
+  save_elsewhere, saved_course,
+}
 import ./rules/course { Course, Hole }
 import ./rules/plot { Spot }
 
@@ -42,9 +43,7 @@ test "work goes on when the browser's storage is full" {
 }
 
 test "opening holes leaves an unreadable save alone, and the first change replaces it" {
-  tab = open_tab("/")
-  tab.store(:local, "course", "from a later version")
-  tab.reload()
+  tab = open_with_save("from a later version")
   for hole in ["2 Horseshoe", "3 Keyhole"] { tab.click(hole) }
   expect is_at(tab, "Tee", 48.0, 72.0) and tab.stored(:local, "course") == "from a later version"
   tab.press_in("Tee", "right")
@@ -53,9 +52,7 @@ test "opening holes leaves an unreadable save alone, and the first change replac
 }
 
 test "so does opening a link, which comes before the notice can be read" {
-  tab = open_blank_tab()
-  tab.store(:local, "course", "from a later version")
-  tab.visit("/#hole={codec.base64_url(json.encode(Hole(:lane)))}")
+  tab = open_with_save("from a later version", address: link_to(Hole(:lane)))
   expect tab.is_visible(unreadable) and is_at(tab, "Tee", 60.0, 72.0)
   expect tab.stored(:local, "course") == "from a later version"
   tab.press_in("Tee", "right")
@@ -132,7 +129,7 @@ test "a change gives way to a save that this tab slept through, and isn't said t
   tab = open_tab("/")
   var theirs = Course.sample()
   theirs.holes[0].layout.rails = []
-  tab.store(:local, "course", json.encode(theirs), is_heard: false)
+  save_elsewhere(tab, theirs, is_heard: false)
   if each(true, false) {
     tab.click("Add a rail")
   } else {
@@ -171,7 +168,7 @@ test "a figure that this tab slept through isn't saved over, whatever it does ne
   tab = open_tab("/")
   var theirs = Course.sample()
   theirs.lumber.spare_inches = 5
-  tab.store(:local, "course", json.encode(theirs), is_heard: false)
+  save_elsewhere(tab, theirs, is_heard: false)
   (target, is_change) = each(("2 Horseshoe", false), ("Hole 3, Keyhole", true))
   tab.click(target)
   expect (try saved_course(tab)).has_same_work(theirs) and tab.is_visible(dropped) == is_change
@@ -183,20 +180,16 @@ const old_course: [u8] = embed "old_course.json"
 
 test "an earlier course opens with every hole ticked, and a link carries nothing of the order" {
   set_time_limit(120s)
-  tab = open_blank_tab()
-  tab.store(:local, "course", old_course.utf8_lossy())
-  tab.visit("/")
+  tab = open_with_save(old_course.utf8_lossy())
   expect tab.count(css("[data-kind]")) == 0 and is_at(tab, "Tee", 53.0, 90.0)
   expect tab.count(css(".ticks :checked")) == 3 and board_count(tab) == 16
 
   tab.click("Hole 3, Keyhole")
   enter(tab, "Board length", "16")
   tab.click("3 Keyhole")
-  tab.click("Copy a link to this hole")
-  copied = try tab.copied()
-  link = "/#{try copied.cut('#').1}"
+  link = try copy_link(tab)
   tab.visit(link)
-  expect tab.count(role(:tab)) == 3 and not tab.is_checked("Hole 3, Keyhole")
+  expect holes(tab).size == 3 and not tab.is_checked("Hole 3, Keyhole")
   expect tab.count(css(".ticks :checked")) == 2
 
   fresh = open_tab(link, browser: "fresh")
@@ -209,9 +202,7 @@ const untrimmed_course: [u8] = embed "untrimmed_course.json"
 
 test "an earlier course opens with no trim, and a trim goes between tabs but not in a link" {
   set_time_limit(120s)
-  first = open_blank_tab()
-  first.store(:local, "course", untrimmed_course.utf8_lossy())
-  first.visit("/")
+  first = open_with_save(untrimmed_course.utf8_lossy())
   expect first.count(css("[data-kind]")) == 0 and first.value("End trim") == "0"
   expect purchases(first)[1..4] == ["9", "16 ft", "$193.50"]
 
@@ -227,9 +218,7 @@ test "an earlier course opens with no trim, and a trim goes between tabs but not
   }
 
   first.click("3 Keyhole")
-  first.click("Copy a link to this hole")
-  copied = try first.copied()
-  fresh = open_tab("/#{try copied.cut('#').1}", browser: "fresh")
+  fresh = open_tab(try copy_link(first), browser: "fresh")
   expect fresh.is_visible("Build sheet for hole 3, Keyhole")
   expect fresh.value("End trim") == "0" and board_count(fresh) == 16
 }
@@ -249,7 +238,7 @@ test "a trim that couldn't be saved gives way to another tab's" {
 fn move_cup_elsewhere(tab: BrowserTab, hole: Int, is_heard: Bool) {
   var course = saved_course(tab) else return
   course.holes[hole].layout.cup.x += 1
-  tab.store(:local, "course", json.encode(course), is_heard: is_heard)
+  save_elsewhere(tab, course, is_heard: is_heard)
 }
 
 // In these sessions, tees and cups only ever go right, and the price only goes up. So one that's
@@ -289,7 +278,7 @@ test "no saved work is lost, in long sessions of two tabs, failed saves and miss
       :move => tab.press_in("Tee", "shift+right")
       :raise_price =>
         enter(tab, "Price per board", "{1.0 + try tab.value("Price per board").to_float()}")
-      :open => tab.click(tab.texts(role(:tab))[hole])
+      :open => tab.click(holes(tab)[hole])
       :undo_and_redo => for key in ["ctrl+z", "ctrl+shift+z"] { tab.press_in("Tee", key) }
       :fill_or_empty => {
         is_full = not is_full

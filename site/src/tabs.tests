@@ -1,8 +1,6 @@
 // The open hole's tab is the only thing near the plan that names it.
-import codec
-import json
 import test_tabs { BrowserTab, css, open_tab, wait }
-import ./page_helpers { from_menu, open_with, scroll_to, scrolled }
+import ./page_helpers { from_menu, link_to, open_with, save_elsewhere, scroll_to, scrolled }
 import ./rules/course { Course, Hole }
 
 with test_tabs
@@ -67,7 +65,7 @@ test "however a hole comes to be open, its whole tab is in view, and the page st
 
   // By a link, to a hole that's there already and then to a new one.
   for (name, title) in [("Lane 2", "2 Lane 2"), ("Gift", "17 Gift")] {
-    tab.visit("/#hole={codec.base64_url(json.encode(Hole { ..Hole(:lane), name }))}")
+    tab.visit(link_to(Hole { ..Hole(:lane), name }))
     expect shows_tab(tab, title)
   }
 
@@ -79,7 +77,7 @@ test "however a hole comes to be open, its whole tab is in view, and the page st
 
   // By another tab's deleting it.
   scroll_to(tab, 120.0)
-  tab.store(:local, "course", json.encode(Course { holes: long_course(0).holes[..9], open: 0 }))
+  save_elsewhere(tab, Course { holes: long_course(0).holes[..9], open: 0 })
   wait(1s)
   expect shows_tab(tab, "9 Lane 9") and scrolled(tab) == 120.0
 }

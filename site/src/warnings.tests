@@ -1,7 +1,5 @@
-import codec
-import json
-import test_tabs { BrowserTab, css, open_tab, wait }
-import ./page_helpers { enter, from_menu, score }
+import test_tabs { BrowserTab, css, open_tab }
+import ./page_helpers { enter, from_menu, link_to, place, score }
 import ./rules/course { Hole }
 import ./rules/layout { Layout }
 import ./rules/patterns { Pattern }
@@ -16,12 +14,6 @@ const make_a_way = "Move the cup or the tee, or open a way between them."
 const try_faster = "No putt in the fan drops. Open a line to the cup, or try a faster carpet."
 
 fn warnings(tab: BrowserTab) -> List<Text> { tab.texts(css("aside .notice p")) }
-
-fn place(tab: BrowserTab, knob: Str, x: Int, y: Int) {
-  tab.focus(knob)
-  enter(tab, "From left", "{x}")
-  enter(tab, "From top", "{y}")
-}
 
 test "a cup that easing leaves outside the rails is warned of, on the page and on paper" {
   set_time_limit(120s)
@@ -50,7 +42,7 @@ fn open_lane_with_door(top: Int, bottom: Int) -> BrowserTab {
     Rail { start: Spot { x: 576, y: bottom }, end: Spot.at_inches(144, 102) },
   ]
   hole = Hole { name: "Door", layout: Layout { ..lane, rails: lane.rails + wall } }
-  open_tab("/#hole={codec.base64_url(json.encode(hole))}")
+  open_tab(link_to(hole))
 }
 
 test "a three-inch door shuts the cup off, and a four-inch one doesn't" {
