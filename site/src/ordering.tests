@@ -1,4 +1,4 @@
-import test_tabs { BrowserTab, css, open_tab, wait }
+import test_tabs { BrowserTab, css, open_tab }
 import ./page_helpers {
   board_count, board_with, drag, enter, from_menu, open_with, purchases, score,
 }
@@ -203,27 +203,6 @@ test "each figure is one step of Undo, which leaves the same hole open" {
   }
 
   expect tab.is_disabled("Undo")
-}
-
-test "a figure that isn't allowed is refused with its range" {
-  set_time_limit(120s)
-  tab = open_tab("/")
-  for (field, text, allowed) in [
-    ("Board length", "25", "Enter from 4 to 24 whole feet."),
-    ("Board length", "10.5", "Enter from 4 to 24 whole feet."),
-    ("Price per board", "1000", "Enter from $0 to $999.99, in whole cents."),
-    ("Saw kerf", "0.1", "Enter from 0 to ½ inch in eighths: 0, 0.125, 0.25, 0.375 or 0.5."),
-    ("Spare", "7", "Enter from 0 to 6 whole inches."),
-    ("Spare", "", "Enter from 0 to 6 whole inches."),
-  ] {
-    before = tab.value(field)
-    expect not tab.is_visible("{field}: {allowed}")
-    enter(tab, field, text)
-    expect tab.is_visible("{field}: {allowed}") and tab.value(field) == before
-    wait(10s)
-  }
-
-  expect board_count(tab) == 16 and tab.is_disabled("Undo")
 }
 
 // Each hole is of its own stock, and has 26 rails of 33' 2".

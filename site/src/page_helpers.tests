@@ -1,6 +1,6 @@
 import codec
 import json
-import test_tabs { BrowserTab, css, open_blank_tab, role, wait }
+import test_tabs { BrowserTab, css, open_blank_tab, open_tab, role, wait }
 import ./rules/course { Course, Hole }
 
 // The rating, the widest run, the count, the best aim and the best strength.
@@ -96,4 +96,15 @@ pub fn copy_link(tab: BrowserTab) -> Text? {
   tab.click("Copy a link to this hole")
   copied = try tab.copied()
   "/#{try copied.cut('#').1}"
+}
+
+// Horseshoe is open, and is ordered with Keyhole in 16-foot boards at $21.50.
+pub fn open_with_trims(trims: [Text]) -> BrowserTab {
+  tab = open_tab("/")
+  tab.click("Hole 1, Rainbow")
+  tab.click("2 Horseshoe")
+  enter(tab, "Board length", "16")
+  enter(tab, "Price per board", "21.50")
+  for trim in trims { enter(tab, "End trim", trim) }
+  tab
 }

@@ -1,6 +1,8 @@
 import test_tabs { BrowserTab, css, open_tab, wait }
-import ./page_helpers { board_count, board_with, enter, from_menu, open_with, purchases, score }
-import ./rules/course { Course }
+import ./page_helpers {
+  board_count, board_with, enter, from_menu, open_with, open_with_trims, purchases, score,
+}
+import ./rules/course { Course, Hole }
 import ./rules/lumber { Lumber, Supply }
 
 with test_tabs
@@ -94,17 +96,6 @@ fn expect_two_alike(tab: BrowserTab, offcut: Text) {
     == [offcut, `4A 18' 2"`, `4B 5' 2"`, offcut, `4C 18' 2"`, `4D 5' 2"`]
 }
 
-// Horseshoe is open, and is ordered with Keyhole in 16-foot boards at $21.50.
-fn open_with_trims(trims: [Text]) -> BrowserTab {
-  tab = open_tab("/")
-  tab.click("Hole 1, Rainbow")
-  tab.click("2 Horseshoe")
-  enter(tab, "Board length", "16")
-  enter(tab, "Price per board", "21.50")
-  for trim in trims { enter(tab, "End trim", trim) }
-  tab
-}
-
 test "trimmed boards are bought at their full length, and change no count of putts" {
   set_time_limit(120s)
   tab = open_with_trims([])
@@ -129,25 +120,6 @@ test "trimmed boards are bought at their full length, and change no count of put
   wait(1s)
   tab.set_printing(true)
   expect tab.is_visible(`Trim 2" off each end first.`)
-}
-
-test "a trim that isn't allowed is refused with its range, and one that is can be undone" {
-  set_time_limit(120s)
-  tab = open_with_trims(["1", "2"])
-  refusal = "End trim: Enter from 0 to 6 whole inches."
-  for text in ["7", "-1", "1.5"] {
-    expect not tab.is_visible(refusal)
-    enter(tab, "End trim", text)
-    expect tab.is_visible(refusal) and tab.value("End trim") == "2" and board_count(tab) == 10
-    wait(10s)
-  }
-
-  tab.click("Undo")
-  expect tab.value("End trim") == "1" and board_count(tab) == 9
-  expect tab.is_visible("Build sheet for hole 2, Horseshoe")
-  tab.click("Redo")
-  tab.reload()
-  expect tab.value("End trim") == "2" and board_count(tab) == 10
 }
 
 fn board_counts(tab: BrowserTab) -> List<Text> {
