@@ -1,5 +1,9 @@
 import test_tabs { css, open_tab }
-import ./page_helpers { score }
+import ./page_helpers { link_to, score }
+import ./rules/course { Hole }
+import ./rules/helpers { Clutter }
+import ./rules/materials { Materials }
+import ./rules/survey { Survey }
 
 with test_tabs
 
@@ -39,4 +43,16 @@ test "nothing that's clicked or typed at random breaks the page" {
   tab = open_tab("/")
   tab.set_frame_rate(2)
   tab.run_random_steps(80)
+}
+
+// These rails are so lively that a putt banks many times, which magnifies any difference.
+test "the page counts a pinball machine of a hole just as native code does" {
+  set_time_limit(120s)
+  materials = Materials { carpet_roll: 20.0, rebound: 95, curve_loss: 1 }
+  rails: List<(u8, u8, i8)> = [(3, 10, 12), (21, 33, -20), (40, 52, 9), (77, 84, 30)]
+  layout = Clutter { rails, tee: 1, cup: 2, materials }.layout()
+  count = (try Survey.of(layout)).drop_count
+
+  tab = open_tab(link_to(Hole { name: "Pinball", layout }))
+  expect count > 1000 and score(tab)[2] == "{count.with_commas()} of 36,000"
 }

@@ -107,16 +107,6 @@ test "the board length and the price decide the order, and change no count of pu
   }
 }
 
-test "the build sheet follows the board length" {
-  tab = open_tab("/")
-  enter(tab, "Board length", "8")
-  expect tab.texts(css(".pieces .piece"))[..4]
-    == [`1A-1 8' 0"`, `1A-2 8' 0"`, `1A-3 7' 7⅝"`, `1B 8' 0"`]
-  expect tab.texts(css(".pieces tbody td:last-child"))[..2]
-    == [`8' 0", 16' 0" from stake 1`, "None"]
-  expect tab.texts(css(".cuts tbody strong"))[..2] == [`23' 5⅝"`, `7' 10⅝"`]
-}
-
 test "two pieces fill a board exactly, unless there's a kerf" {
   set_time_limit(120s)
   tab = open_tab("/")

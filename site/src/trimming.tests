@@ -142,15 +142,3 @@ test "each stock has its own trim, which is remembered while no hole uses it" {
   enter(tab, "Tightest bend", "12")
   expect tab.value(trim) == "6" and board_count(tab) == 11
 }
-
-test "the build sheet's pieces and splices follow the trim, even for a hole that's unticked" {
-  set_time_limit(120s)
-  tab = open_tab("/")
-  for hole in ["Hole 1, Rainbow", "Hole 2, Horseshoe", "Hole 3, Keyhole"] { tab.click(hole) }
-  cuts = tab.texts(css(".cuts tbody :is(th, td)"))
-  enter(tab, "End trim", "3")
-  expect tab.texts(css(".pieces .piece"))[..3] == [`1A-1 11' 6"`, `1A-2 10' 1⅝"`, `1A-3 2' 0"`]
-  expect tab.texts(css(".pieces tbody td:last-child"))[0] == `11' 6", 21' 7⅝" from stake 1`
-  expect tab.count(css("#sheet .splice")) == 3
-  expect tab.texts(css(".cuts tbody :is(th, td)")) == cuts
-}

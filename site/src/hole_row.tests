@@ -1,4 +1,4 @@
-// The open hole's tab is the only thing near the plan that names it.
+// The row of holes, where the open hole's tab is the only thing near the plan that names it.
 import test_tabs { BrowserTab, css, open_tab, wait }
 import ./page_helpers { from_menu, link_to, open_with, save_elsewhere, scroll_to, scrolled }
 import ./rules/course { Course, Hole }
