@@ -1,13 +1,11 @@
 import math { pi }
+import ./helpers { arch }
 import ./plot { Spot }
-
-// This runs to the right, and bows 12 inches up the plan. Its center is at (24, 68).
-const arch = Rail { start: Spot.at_inches(0, 50), end: Spot.at_inches(48, 50), bow: 48 }
 
 fn is_at(point: Vector, x: F64, y: F64) -> Bool { (point - Vector { x, y }).length() < 1e-6 }
 
 test "a bowed rail has the radius, length and offsets that a triangle gives" {
-  arc = Arc(arch)
+  arc = Arc(arch())
   circle = try arc.circle
   expect circle.radius == 30.0 and is_at(circle.center, 24.0, 68.0)
   expect is_at(arc.point_at(0.5), 24.0, 38.0)
@@ -15,9 +13,9 @@ test "a bowed rail has the radius, length and offsets that a triangle gives" {
   expect arc.offset_at(0.0) == 0.0 and arc.offset_at(6.0) == 6.0 and arc.offset_at(24.0) == 12.0
 }
 
-expect Arc(arch.with_bow(0)).length() == 48.0
-expect Arc(arch.with_bow(-96)).length().is_near(24.0 * pi, 1e-9)
-expect is_at(Arc(arch.with_bow(-96)).point_at(0.5), 24.0, 74.0)
+expect Arc(arch().with_bow(0)).length() == 48.0
+expect Arc(arch().with_bow(-96)).length().is_near(24.0 * pi, 1e-9)
+expect is_at(Arc(arch().with_bow(-96)).point_at(0.5), 24.0, 74.0)
 
 test "an arc runs from its rail's start to its end" (start: Spot, end: Spot, bow: rail.Bow) {
   arc = Arc(Rail.between(start, end, bow) else return)
@@ -40,4 +38,4 @@ test "the distance is that of the nearest point" (
 }
 
 // All of a bent rail is as near to its center, so an end will do.
-expect is_at(Arc(arch).nearest_to(Vector { x: 24.0, y: 68.0 }), 48.0, 50.0)
+expect is_at(Arc(arch()).nearest_to(Vector { x: 24.0, y: 68.0 }), 48.0, 50.0)

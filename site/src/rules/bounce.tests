@@ -1,8 +1,5 @@
-import ./plot { Spot }
+import ./helpers { arch }
 import ./rail { Rail }
-
-// This bows up the plan to (24, 38), round a center at (24, 68).
-const arch = Rail { start: Spot.at_inches(0, 50), end: Spot.at_inches(48, 50), bow: 48 }
 
 const up = Vector { x: 0.0, y: -1.0 }
 const down = Vector { x: 0.0, y: 1.0 }
@@ -14,24 +11,24 @@ fn roll_to(rail: Rail, x: F64, y: F64, direction: Vector) -> F64? {
 }
 
 test "a ball meets either face of a straight rail 1.59 inches short of its center line" {
-  straight = arch.with_bow(0)
+  straight = arch().with_bow(0)
   expect roll_to(straight, 24.0, 40.0, down) == 8.41
   expect roll_to(straight, 24.0, 70.0, up) == 18.41
   expect roll_to(straight, 24.0, 40.0, up) is none
 }
 
 test "a ball meets the inside and the outside of a bend, but not the rest of its circle" {
-  expect roll_to(arch, 24.0, 28.0, down) == 8.41
-  expect roll_to(arch, 24.0, 68.0, up) == 28.41
-  expect roll_to(arch, 24.0, 138.0, up) == 98.41
-  expect roll_to(arch, 24.0, 68.0, down) is none
-  expect roll_to(arch, 24.0, 28.0, up) is none
+  expect roll_to(arch(), 24.0, 28.0, down) == 8.41
+  expect roll_to(arch(), 24.0, 68.0, up) == 28.41
+  expect roll_to(arch(), 24.0, 138.0, up) == 98.41
+  expect roll_to(arch(), 24.0, 68.0, down) is none
+  expect roll_to(arch(), 24.0, 28.0, up) is none
 }
 
 test "a ball meets a rail's end, or just gets by it" {
-  expect roll_to(arch.with_bow(0), 58.0, 50.0, leftward) == 8.41
-  expect roll_to(arch, 49.5, 70.0, up) is not none
-  expect roll_to(arch, 49.6, 70.0, up) is none
+  expect roll_to(arch().with_bow(0), 58.0, 50.0, leftward) == 8.41
+  expect roll_to(arch(), 49.5, 70.0, up) is not none
+  expect roll_to(arch(), 49.6, 70.0, up) is none
 }
 
 test "a head-on hit comes straight back with the rebound that was entered" {

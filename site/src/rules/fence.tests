@@ -1,21 +1,17 @@
-const arch = Rail { start: Spot.at_inches(10, 50), end: Spot.at_inches(58, 50), bow: 48 }
-
-fn move(x1: Int, y1: Int, x2: Int, y2: Int) -> Segment {
-  Segment { from: Point.at(Spot.at_inches(x1, y1)), to: Point.at(Spot.at_inches(x2, y2)) }
-}
+import ./helpers { arch, segment }
 
 test "a fence follows the bend, and not the string" {
-  expect not Fence(arch).allows(move(34, 30, 34, 40))
-  expect Fence(arch).allows(move(34, 40, 34, 60))
+  expect not Fence(arch(left: 10)).allows(segment(34, 30, 34, 40))
+  expect Fence(arch(left: 10)).allows(segment(34, 40, 34, 60))
 }
 
 test "a move that only touches an end, or runs along the rail, is refused" {
-  straight = Fence(arch.with_bow(0))
-  expect not straight.allows(move(10, 0, 10, 99))
-  expect not straight.allows(move(0, 50, 20, 50))
-  expect not straight.allows(move(20, 50, 20, 50))
-  expect straight.allows(move(9, 0, 9, 99))
-  expect straight.allows(move(0, 50, 9, 50))
+  straight = Fence(arch(left: 10).with_bow(0))
+  expect not straight.allows(segment(10, 0, 10, 99))
+  expect not straight.allows(segment(0, 50, 20, 50))
+  expect not straight.allows(segment(20, 50, 20, 50))
+  expect straight.allows(segment(9, 0, 9, 99))
+  expect straight.allows(segment(0, 50, 9, 50))
 }
 
 test "a fence is inside its rail's wood" (start: Spot, end: Spot, bow: rail.Bow) {

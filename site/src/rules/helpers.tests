@@ -1,3 +1,4 @@
+import ./fence { Point, Segment }
 import ./layout { Layout }
 import ./materials { Materials }
 import ./plot { Spot }
@@ -7,6 +8,14 @@ import ./rail { Rail }
 pub fn board(x1: Int, y1: Int, x2: Int, y2: Int, bow: Int = 0) -> Rail {
   Rail { start: Spot.at_inches(x1, y1), end: Spot.at_inches(x2, y2), bow: bow * 4 }
 }
+
+pub fn segment(x1: Int, y1: Int, x2: Int, y2: Int) -> Segment {
+  Segment { from: Point.at(Spot.at_inches(x1, y1)), to: Point.at(Spot.at_inches(x2, y2)) }
+}
+
+// This runs 48 inches to the right, and bows up the plan to (left + 24, 38). Its radius is 30,
+// since 30² = 24² + 18², so its center is at (left + 24, 68).
+pub fn arch(left: Int = 0) -> Rail { board(left, 50, left + 48, 50, bow: 12) }
 
 // A putt of ten feet to the right.
 pub fn ten_footer(rails: [Rail]) -> Layout {

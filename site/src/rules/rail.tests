@@ -1,18 +1,17 @@
-// A 48-inch span with a 12-inch bow has a radius of 30 inches, since 30² = 24² + 18².
-const arch = Rail { start: Spot.at_inches(0, 50), end: Spot.at_inches(48, 50), bow: 48 }
+import ./helpers { arch }
 
 test "a rail at exactly the limit can be built, whichever way it bows" {
-  rail = arch.with_bow(each(48, -48))
+  rail = arch().with_bow(each(48, -48))
   expect not rail.is_too_tight(30)
   expect rail.is_too_tight(31)
 }
 
-expect arch.with_bow(49).is_too_tight(30)
-expect not arch.with_bow(0).is_too_tight(600)
+expect arch().with_bow(49).is_too_tight(30)
+expect not arch().with_bow(0).is_too_tight(600)
 
 test "a bow stops at half a circle" {
-  expect arch.with_bow(500).bow == 96
-  expect arch.with_bow(-500).bow == -96
+  expect arch().with_bow(500).bow == 96
+  expect arch().with_bow(-500).bow == -96
 }
 
 test "a rail's ends are at least three inches apart" {
@@ -22,6 +21,6 @@ test "a rail's ends are at least three inches apart" {
 
 test "easing keeps as much of the bend as the material allows" {
   // 40² = 24² + 32², which leaves a bow of 8 inches.
-  expect arch.eased(40).bow == 32
-  expect arch.reversed().eased(40).bow == -32
+  expect arch().eased(40).bow == 32
+  expect arch().reversed().eased(40).bow == -32
 }
