@@ -17,6 +17,7 @@ pub fn Piece.label(self) -> Text {
   if @part is some(part) { "{whole}-{part}" } else { whole }
 }
 
+// The length that's shown for a rail, and that its pieces have to cover.
 pub fn cut_length(rail: Rail) -> Size { tape.nearest_eighths(Arc(rail).length()) }
 
 // The lengths of a rail's pieces, from its first stake. `board` is what's left between the trims,

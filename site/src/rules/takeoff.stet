@@ -33,7 +33,7 @@ pub fn cut_list(layout: Layout) -> List<Cut> {
     Cut {
       rail: rail_letter(i),
       stakes: "{stake_number(layout, rail.start)} to {stake_number(layout, rail.end)}",
-      length: tape.long(arc.length()),
+      length: tape.in_feet(pieces.cut_length(rail)),
       span: tape.long(arc.span),
       bow: tape.short(arc.bow.abs()),
       radius: if arc.circle is some(circle) { tape.radius(circle.radius) } else { "straight" },
@@ -42,40 +42,44 @@ pub fn cut_list(layout: Layout) -> List<Cut> {
   })
 }
 
+// This is rounded once, so it may not be quite the sum of the cut lengths.
 pub fn total_length(layout: Layout) -> Text {
   tape.long(layout.rails.sum(rail => Arc(rail).length()))
 }
 
-// `splices` says where the pieces meet, and `marks` has those places on the plan.
-pub data Makeup { rail: Text, pieces: List<Piece>, splices: Text, marks: List<Mark> }
+// A rail's pieces and splices are both in order from its first stake.
+pub data Makeup { rail: Text, first_stake: Int, pieces: List<Piece>, splices: List<Splice> }
 pub Makeup is fields.Fields
 
-// `across` is a direction that's square to the rail.
-pub data Mark { place: Vector, across: Vector }
+// Where two pieces meet. `distance` is along the rail, in eighths of an inch like the pieces.
+// `place` is on the plan, and `across` is a direction that's square to the rail there.
+pub data Splice { distance: Size, place: Vector, across: Vector }
 
 // What each rail is made of, for the hole that's at position `hole`.
 pub fn makeups(hole: Size, layout: Layout, lumber: Lumber) -> List<Makeup> {
   List.filled_by(layout.rails.size, i => {
     rail = layout.rails[i]
     parts = pieces.of_rail(hole, layout, i, lumber)
-    distances = pieces.splices(parts).map(eighths => F64(eighths) / F64(tape.eighths_per_inch))
     Makeup {
       rail: rail_letter(i),
+      first_stake: stake_number(layout, rail.start),
       pieces: parts,
-      splices: if distances.is_empty() {
-        "None"
-      } else {
-        "{distances.map(tape.long).join(", ")} from stake {stake_number(layout, rail.start)}"
-      },
-      marks: distances.map(distance => mark_at(Arc(rail), distance)),
+      splices: pieces.splices(parts).map(distance => splice_at(Arc(rail), distance)),
     }
   })
 }
 
-fn mark_at(arc: Arc, distance: F64) -> Mark {
-  place = arc.point_at(distance / arc.length())
-  circle = arc.circle else return Mark { place, across: arc.forward.left() }
-  Mark { place, across: (place - circle.center).unit() }
+fn splice_at(arc: Arc, distance: Size) -> Splice {
+  place = arc.point_at(F64(distance) / F64(tape.eighths_per_inch) / arc.length())
+  circle = arc.circle else return Splice { distance, place, across: arc.forward.left() }
+  Splice { distance, place, across: (place - circle.center).unit() }
+}
+
+// How the sheet gives the splices, in phrases that each have to stay on one line.
+pub fn Makeup.splice_phrases(self) -> List<Text> {
+  var phrases = @splices.map(splice => tape.in_feet(splice.distance))
+  last = phrases.pop() else return ["None"]
+  phrases + ["{last} from stake {@first_stake}"]
 }
 
 fn stake_number(layout: Layout, spot: Spot) -> Int {

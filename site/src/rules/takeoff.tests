@@ -170,19 +170,20 @@ test "that goes for a rail of each size, facing any way, from nearly flat to hal
 fn expect_true_splices(rail: Rail, cut: Cut, makeup: Makeup) {
   (arc, lengths) = (Arc(rail), makeup.pieces.map(piece => F64(piece.length) / 8.0))
   expect read_tape(cut.length) is some(length) and length <= lengths.sum()
-  expect makeup.rail == cut.rail and makeup.marks.size == lengths.size - 1
-  expect (makeup.splices == "None") == (lengths.size == 1)
-  (distances, some(stake)) = makeup.splices.cut_text(" from stake ") else return
+  expect makeup.rail == cut.rail and makeup.splices.size == lengths.size - 1
+  printed = makeup.splice_phrases().join(", ")
+  expect (printed == "None") == (lengths.size == 1)
+  (distances, some(stake)) = printed.cut_text(" from stake ") else return
   expect stake == cut.stakes.cut_text(" to ").0
-  for i, mark in makeup.marks {
+  for i, splice in makeup.splices {
     laid = lengths[..i + 1].sum()
     expect read_tape(distances.split_text(", ").list()[i]) == laid and laid < arc.length()
 
     // On a circle, a length of rail has a string of 2r sin(length / 2r).
     string = arc.circle.map(it => 2.0 * it.radius * (laid / (2.0 * it.radius)).sin()) else laid
-    expect arc.distance_to(mark.place) < 1e-6
-    expect (mark.place - arc.start).length().is_near(string, 1e-6)
-    expect arc.distance_to(mark.place + mark.across).is_near(1.0, 1e-6)
+    expect arc.distance_to(splice.place) < 1e-6
+    expect (splice.place - arc.start).length().is_near(string, 1e-6)
+    expect arc.distance_to(splice.place + splice.across).is_near(1.0, 1e-6)
   }
 }
 

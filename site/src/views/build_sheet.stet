@@ -21,7 +21,7 @@ import ./warnings { Warnings }
 // This is more rows than a hole can have, so that every one is drawn and printed.
 const one_page = data_table.Query { page_size: 100 }
 
-// A splice's mark goes this many inches to each side of its rail.
+// A splice's bar goes this many inches to each side of its rail.
 const splice_reach = 3.0
 
 pub action print() {
@@ -87,9 +87,9 @@ view Drawing(layout: Layout, makeups: List<Makeup>) {
       <path class="string" d={paths.along(Arc(rail.with_bow(0)))}/>
     }
     <Rails layout={layout}/>
-    for i, mark in makeups.flat_map(makeup => makeup.marks) key i {
-      reach = mark.across * splice_reach
-      <path class="splice" d={paths.through([mark.place - reach, mark.place + reach])}/>
+    for i, splice in makeups.flat_map(makeup => makeup.splices) key i {
+      reach = splice.across * splice_reach
+      <path class="splice" d={paths.through([splice.place - reach, splice.place + reach])}/>
     }
     <Tee spot={layout.tee}/>
     <Cup spot={layout.cup}/>
@@ -155,7 +155,7 @@ view Pieces(layout: Layout, makeups: List<Makeup>) {
   live columns = [
     column("rail", "Rail", sortable: false),
     column("pieces", "Pieces", sortable: false, has_data: false),
-    column("splices", "Splices", sortable: false),
+    column("splices", "Splices", sortable: false, has_data: false),
   ]
   live table = data_table.table(makeups, makeup => makeup.rail, @columns, query: one_page)
 
@@ -172,9 +172,9 @@ view Pieces(layout: Layout, makeups: List<Makeup>) {
       view cell(makeup, field) {
         match field {
           "pieces" => <PieceList pieces={makeup.pieces}/>
-          "splices" => for i, distance in makeup.splices.split_text(", ").list() key i {
+          "splices" => for i, phrase in makeup.splice_phrases() key i {
             if i > 0 { ", " }
-            <span class="distance">{distance}</span>
+            <span class="distance">{phrase}</span>
           }
           else => "{@table.cell_text(makeup, field)}"
         }

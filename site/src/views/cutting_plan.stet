@@ -33,6 +33,7 @@ pub view CuttingPlan(batches: List<Batch>, kerf: Size) {
             board={board}
             length={batch.supply.board_length()}
             trim={batch.supply.trim()}
+            trimmed={batch.supply.trimmed_length()}
             longest={@longest}
             kerf={kerf}
           />
@@ -42,9 +43,16 @@ pub view CuttingPlan(batches: List<Batch>, kerf: Size) {
   </div>
 }
 
-view CutBoard(number: Int, board: Board, length: Int, trim: Int, longest: Int, kerf: Size) {
-  trimmed = length - 2 * trim
-
+// This takes a supply's lengths and not the supply, or a new price would redraw every board.
+view CutBoard(
+  number: Int,
+  board: Board,
+  length: Int,
+  trim: Int,
+  trimmed: Int,
+  longest: Int,
+  kerf: Size,
+) {
   <li class="cut-board">
     <div class="caption">
       <b>"Board {number}"</b>

@@ -5,6 +5,7 @@ import ../rules/arc { Arc }
 import ../rules/carpentry
 import ../rules/handles { Handle }
 import ../rules/layout { max_rails }
+import ../rules/pieces
 import ../rules/plot { Spot }
 import ../rules/tape
 import ../rules/vector { Vector }
@@ -57,7 +58,7 @@ view RailFields(index: Int) {
 
   <FigureField figure={:bow} count={@rail.bow} on.accept={set_bow(value)}/>
   <p class="facts" class.danger={workshop.layout.unbuildable().has(index)}>
-    <span>"{tape.long(@arc.length())} long"</span>
+    <span>"{tape.in_feet(pieces.cut_length(@rail))} long"</span>
     <span>
       if @arc.circle is some(circle) { "{tape.radius(circle.radius)} radius" } else { "straight" }
     </span>
