@@ -1,9 +1,9 @@
 // The hole that's being worked on, and the changes to it.
 import ../rules/carpet { Carpet }
 import ../rules/course { Hole }
+import ../rules/faults
 import ../rules/handles { Handle, knobs, stakes }
 import ../rules/layout { Layout }
-import ../rules/reach
 import ../rules/vector { Vector }
 import ./clubhouse
 
@@ -23,7 +23,10 @@ var choice: Choice? = none
 live settled = clubhouse.hole.layout
 pub live layout = if @is_dragging { @drag?.draft else @settled } else { @settled }
 pub live carpet = Carpet(@layout)
-pub live is_shut_off = reach.is_shut_off(@layout)
+pub live open_faults = faults.all(@layout, @carpet)
+
+// A hole that has this fault gets no rating.
+pub live not_playable = @open_faults.first_where(fault => fault is :not_playable(_))
 
 // A drag is over if something else changes the layout under it, such as another tab.
 pub live is_dragging = @drag?.from == @settled

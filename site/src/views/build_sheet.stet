@@ -15,7 +15,6 @@ import ../state/workshop
 import ./paths
 import ./piece_list { PieceList }
 import ./scenery { Cup, Ground, Rails, Tee }
-import ./scorecard { remedy }
 import ./warnings { Warnings }
 
 // This is more rows than a hole can have, so that every one is drawn and printed.
@@ -48,7 +47,7 @@ pub view BuildSheet() {
       <button on.click={print()}><Icon name={icons.printer}/>"Print this sheet"</button>
     </header>
     <div class="paper-only">
-      <Summary layout={workshop.layout}/>
+      <Summary/>
       <Warnings/>
     </div>
     <Drawing layout={workshop.layout} makeups={@makeups}/>
@@ -59,12 +58,12 @@ pub view BuildSheet() {
   </section>
 }
 
-view Summary(layout: Layout) {
-  live stuff = layout.materials
+view Summary() {
+  live stuff = workshop.layout.materials
 
   <p class="summary">
-    if layout.obstruction() is some(obstruction) {
-      <strong>"Not playable. {remedy(obstruction)}"</strong>
+    if workshop.not_playable is some(fault) {
+      <strong>{fault.in_brief()}</strong>
     } else if not fan.is_stale and fan.report is some(report) {
       size = report.survey.widest.run.size
       <strong>"{rating(size).title}, with a widest run of {tape.degrees(size)}."</strong>

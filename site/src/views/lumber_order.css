@@ -15,16 +15,7 @@ header { display: flex; flex-wrap: wrap; justify-content: space-between; align-i
 #order :global(h3) { margin: 0 0 0.3rem; font-size: 1.15rem; break-after: avoid; }
 
 .faults { display: grid; gap: 0.4rem; }
-.faults:not(:has(p)) { display: contents; }
-.fault {
-  margin: 0;
-  padding: 0.6rem 1rem;
-  border: 1px solid var(--red);
-  border-radius: 14px;
-  background: color-mix(in srgb, var(--red) 10%, var(--card));
-  overflow-wrap: anywhere;
-  break-inside: avoid;
-}
+.faults:not(:has(:global(p))) { display: contents; }
 
 .purchases { max-width: 36rem; }
 .purchases :global(:is(th, td)) { height: 1.9rem; padding-block: 0.15rem; white-space: normal; }
@@ -39,5 +30,4 @@ header { display: flex; flex-wrap: wrap; justify-content: space-between; align-i
 @media print {
   #order { --foreground: black; --muted-foreground: black; display: block; margin: 0; padding: 0; border: 0; color: black; }
   .paper-only { display: block; margin-block: 0.5rem; overflow-wrap: anywhere; }
-  .fault { margin-top: 0.4rem; border-color: black; background: none; }
 }

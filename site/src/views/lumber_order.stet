@@ -2,16 +2,12 @@
 import fields
 import icons { Icon }
 import extra/data_table { column }
-import ../rules/course { Hole }
-import ../rules/layout { Layout }
 import ../rules/order { Batch, dollars }
-import ../rules/reach
 import ../state/clubhouse
 import ../state/paper
 import ./cutting_plan { CuttingPlan, stock_name }
 import ./order_form { OrderForm }
-import ./scorecard { remedy }
-import ./warnings { too_tight }
+import ./warnings { OrderWarning }
 
 // These are the course's own holes and not a drag's draft, so a drag has nothing here to redo until
 // it's let go. They're apart from the course so that opening a hole has nothing to redo either.
@@ -40,7 +36,7 @@ pub view LumberOrder() {
     </header>
     <div class="faults" role="status">
       for i, hole in @holes key i {
-        if hole.is_ticked { <Faults number={i + 1} hole={hole}/> }
+        if hole.is_ticked { <OrderWarning number={i + 1} hole={hole}/> }
       }
     </div>
     <OrderForm/>
@@ -64,24 +60,6 @@ view Summary() {
     "Holes: {@ticked.map(i => "{i + 1} {@holes[i].name}").join(", ")}."
     " Spare: {@lumber.spare_inches}\" on each rail, as far as its board allows."
   </p>
-}
-
-view Faults(number: Int, hole: Hole) {
-  live faults = faults_of(hole.layout)
-
-  if not @faults.is_empty() {
-    <p class="fault">
-      <strong>"Hole {number}, {hole.name}."</strong> " {@faults.join(" ")} It's still counted."
-    </p>
-  }
-}
-
-fn faults_of(layout: Layout) -> List<Text> {
-  var faults = List<Text>()
-  if too_tight(layout) is some(rails) { faults.push("Unbuildable. {rails}") }
-  if layout.obstruction() is some(reason) { faults.push("Not playable. {remedy(reason)}") }
-  if reach.is_shut_off(layout) { faults.push("The cup is shut off.") }
-  faults
 }
 
 data Purchase { stock: Text, boards: Text, length: Text, cost: Text }

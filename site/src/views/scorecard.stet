@@ -1,21 +1,15 @@
-// The hole's rating, and anything that's wrong with it.
-import ../rules/layout { Obstruction }
+// The open hole's rating, or the reason that it has none.
+import ../rules/faults
 import ../rules/survey { Rating, Survey, putt_count }
 import ../rules/tape
 import ../state/fan
 import ../state/workshop
 
-pub table remedy(obstruction: Obstruction) -> Str {
-  :tee_on_rail => "The ball doesn't fit on the tee. Move the tee away from the rail."
-  :cup_by_rail => "The cup is too close to a rail. Leave room for a ball between them."
-  :tee_in_cup  => "The tee is in the cup. Move them apart."
-}
-
 pub view Scorecard() {
   <section id="scorecard" aria-label="Rating" class.stale={fan.is_awaited}>
-    if workshop.layout.obstruction() is some(obstruction) {
-      <h2>"Not playable"</h2>
-      <p role="alert">{remedy(obstruction)}</p>
+    if workshop.not_playable is some(fault) {
+      <h2>{fault.title()}</h2>
+      <p role="alert">{fault.detail()}</p>
     } else if fan.report is some(report) {
       <Score found={report.survey}/>
     }
@@ -38,8 +32,8 @@ view Score(found: Survey) {
     }
   </div>
   <p>
-    if @rating is :no_ace and workshop.is_shut_off {
-      "Move the cup or the tee, or open a way between them."
+    if @rating is :no_ace and workshop.open_faults.has(:shut_off) {
+      {faults.shut_off_advice}
     } else {
       {@rating.advice}
     }

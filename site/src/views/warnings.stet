@@ -1,34 +1,30 @@
-// What has to be put right before the hole is built.
-import ../rules/layout { Layout, rail_letter }
+// The boxes that tell of a hole's faults.
+import ../rules/course { Hole }
+import ../rules/faults
 import ../state/workshop
 
-// Says which rails are unbuildable, if any are.
-pub fn too_tight(layout: Layout) -> Text? {
-  letters = layout.unbuildable().map(rail_letter)
-  if letters.is_empty() { return none }
-  subject = if letters is [only] { "Rail {only} is" } else { "Rails {letters.join(", ")} are" }
-  "{subject} bent tighter than a {layout.materials.bend_limit}-inch radius."
+// These are for the open hole. That it's not playable is told in place of its rating instead.
+pub view Warnings() {
+  for fault in workshop.open_faults if fault is not :not_playable(_) key fault.title() {
+    is_unbuildable = fault is :unbuildable(_, _)
+    <div class="notice" class.unbuildable={is_unbuildable} role="status">
+      <p><strong>"{fault.title()}."</strong> " {fault.detail()}"</p>
+      if is_unbuildable {
+        <button class="small screen-only" on.click={workshop.set_layout(workshop.layout.eased())}>
+          "Ease to fit"
+        </button>
+      }
+    </div>
+  }
 }
 
-pub view Warnings() {
-  if too_tight(workshop.layout) is some(rails) {
-    <div class="notice unbuildable" role="status">
-      <p><strong>"Unbuildable."</strong> " {rails}"</p>
-      <button class="small" on.click={workshop.set_layout(workshop.layout.eased())}>
-        "Ease to fit"
-      </button>
-    </div>
-  }
-  if workshop.is_shut_off {
-    <div class="notice" role="status">
-      <p><strong>"The cup is shut off."</strong> " No ball can get to it from the tee."</p>
-    </div>
-  }
-  if not workshop.carpet.is_enclosed() {
-    <div class="notice" role="status">
-      <p>
-        <strong>"There's a gap in the rails."</strong> " A ball that leaves the plot is a miss."
-      </p>
-    </div>
+// This names a hole at the top of the lumber order, if it has a serious fault.
+pub view OrderWarning(number: Int, hole: Hole) {
+  live told = faults.serious(hole.layout).map(fault => fault.in_brief())
+
+  if not @told.is_empty() {
+    <p class="fault">
+      <strong>"Hole {number}, {hole.name}."</strong> " {@told.join(" ")} It's still counted."
+    </p>
   }
 }
