@@ -33,6 +33,10 @@ html, body { background: var(--desk); }
 .on-green { flex: none; color: white; }
 .on-green:is(:hover, [aria-expanded="true"]) { background: #ffffff24; }
 
+@media screen {
+  .paper-only { display: none !important; }
+}
+
 @media print {
   html, body { background: white; }
   .screen-only { display: none !important; }

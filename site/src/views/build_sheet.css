@@ -1,16 +1,7 @@
-#sheet {
-  --background: var(--card);
-  display: grid;
-  grid-template-columns: minmax(0, 1fr) 20rem;
-  align-items: start;
-  gap: 1.25rem 2rem;
-  padding: 1.25rem;
-  outline: none;
-}
+.sheet { --printout-columns: minmax(0, 1fr) 20rem; row-gap: 1.25rem; }
+.cuts, .pieces, .offsets { grid-column: 1 / -1; }
+.verdict { display: grid; gap: 0.4rem; margin-block: 0.4rem; }
 
-header, .cuts, .pieces, .offsets { grid-column: 1 / -1; }
-header { display: flex; flex-wrap: wrap; justify-content: space-between; align-items: center; gap: 0.5rem; }
-#sheet h2 { font-size: 1.5rem; overflow-wrap: anywhere; }
 h3 { margin: 0; font-size: 1.15rem; break-after: avoid; }
 h3 + p { margin: 0.15rem 0 0.5rem; color: var(--muted-foreground); break-after: avoid; }
 
@@ -19,8 +10,6 @@ h3 + p { margin: 0.15rem 0 0.5rem; color: var(--muted-foreground); break-after: 
 .splice { stroke: var(--foreground); stroke-width: 0.9; }
 .marker circle { fill: white; stroke: #4a2f14; stroke-width: 0.5; }
 .marker text { fill: black; font-size: 3.8px; font-weight: 700; text-anchor: middle; dominant-baseline: central; }
-
-#sheet :global(:is(th, td)) { height: 1.9rem; padding-block: 0.15rem; }
 
 .pieces h4, .pieces p { break-after: avoid; }
 .pieces p { margin: 0 0 0.5rem; color: var(--muted-foreground); }
@@ -35,16 +24,8 @@ dl div { display: block; padding: 0.2rem; border: 1px solid var(--border); borde
 dt { color: var(--muted-foreground); font-size: 0.75rem; }
 dd { margin: 0; font-weight: 700; }
 
-.paper-only { display: none; }
-
-@media (max-width: 56rem) {
-  #sheet { grid-template-columns: minmax(0, 1fr); padding: 0.75rem; }
-}
-
 @media print {
-  #sheet { --ground: white; --grid: #ccc; display: block; padding: 0; border: 0; }
-  button { display: none; }
-  .paper-only { display: grid; gap: 0.4rem; margin-block: 0.4rem; }
+  .sheet { --ground: white; --grid: #ccc; }
   .places { max-width: 22rem; }
   .places, .cuts, .pieces, .offsets { margin-top: 1rem; }
 }

@@ -1,5 +1,4 @@
 // What the builders take to the site. It's printed by itself.
-import icons { Icon }
 import extra/data_table { column }
 import ../rules/arc { Arc }
 import ../rules/handles { stakes }
@@ -14,6 +13,7 @@ import ../state/paper
 import ../state/workshop
 import ./paths
 import ./piece_list { PieceList }
+import ./printout { Printout }
 import ./scenery { Cup, Ground, Rails, Tee }
 import ./warnings { Warnings }
 
@@ -23,30 +23,19 @@ const one_page = data_table.Query { page_size: 100 }
 // A splice's bar goes this many inches to each side of its rail.
 const splice_reach = 3.0
 
-pub action print() {
-  skip if running
-
-  await until not fan.is_stale
-  paper.choose_sheet()
-  await next_draw()
-  Window.print()
-}
-
 pub view BuildSheet() {
   live makeups = takeoff.makeups(clubhouse.course.open, workshop.layout, clubhouse.course.lumber)
 
-  <section
+  <Printout
     id="sheet"
-    class="panel"
-    class.screen-only={paper.has_order}
+    class="sheet"
     aria-label="Build sheet"
-    tabindex="-1"
+    document={:sheet}
+    heading="Build sheet for hole {clubhouse.course.open + 1}, {clubhouse.hole.name}"
+    button_label="Print this sheet"
+    on.print={paper.print_sheet()}
   >
-    <header>
-      <h2>"Build sheet for hole {clubhouse.course.open + 1}, {clubhouse.hole.name}"</h2>
-      <button on.click={print()}><Icon name={icons.printer}/>"Print this sheet"</button>
-    </header>
-    <div class="paper-only">
+    <div class="verdict paper-only">
       <Summary/>
       <Warnings/>
     </div>
@@ -55,7 +44,7 @@ pub view BuildSheet() {
     <CutList layout={workshop.layout}/>
     <Pieces layout={workshop.layout} makeups={@makeups}/>
     <Offsets layout={workshop.layout}/>
-  </section>
+  </Printout>
 }
 
 view Summary() {

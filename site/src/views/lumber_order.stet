@@ -1,12 +1,12 @@
 // What to buy for the whole course, and how to cut it.
 import fields
-import icons { Icon }
 import extra/data_table { column }
 import ../rules/order { Batch, dollars }
 import ../state/clubhouse
 import ../state/paper
 import ./cutting_plan { CuttingPlan, stock_name }
 import ./order_form { OrderForm }
+import ./printout { Printout }
 import ./warnings { OrderWarning }
 
 // These are the course's own holes and not a drag's draft, so a drag has nothing here to redo until
@@ -21,19 +21,15 @@ pub fn go_to() {
 }
 
 pub view LumberOrder() {
-  <section
+  <Printout
     id="order"
-    class="panel"
-    class.screen-only={not paper.has_order}
+    class="order"
     aria-label="Lumber order"
-    tabindex="-1"
+    document={:order}
+    heading="Lumber order"
+    button_label="Print the order"
+    on.print={paper.print_order()}
   >
-    <header>
-      <h2>"Lumber order"</h2>
-      <button class="screen-only" on.click={paper.print_order()}>
-        <Icon name={icons.printer}/>"Print the order"
-      </button>
-    </header>
     <div class="faults" role="status">
       for i, hole in @holes key i {
         if hole.is_ticked { <OrderWarning number={i + 1} hole={hole}/> }
@@ -49,14 +45,14 @@ pub view LumberOrder() {
         <CuttingPlan batches={@batches} kerf={@lumber.kerf_eighths}/>
       }
     </div>
-  </section>
+  </Printout>
 }
 
 // On paper, this stands in for the form.
 view Summary() {
   live ticked = List.filled_by(@holes.size, i => i).filter(i => @holes[i].is_ticked)
 
-  <p class="paper-only">
+  <p class="ticked paper-only">
     "Holes: {@ticked.map(i => "{i + 1} {@holes[i].name}").join(", ")}."
     " Spare: {@lumber.spare_inches}\" on each rail, as far as its board allows."
   </p>

@@ -2,9 +2,9 @@
 import icons { Icon }
 import widgets/shortcuts { Command }
 import ../state/clubhouse
+import ../state/paper
 import ../state/sharing
 import ../state/workshop
-import ./build_sheet
 import ./holes { Holes }
 import ./inspector { remove_selected_rail }
 import ./lumber_order
@@ -56,7 +56,7 @@ pub view Toolbar() {
       <Tool label="Copy a link to this hole" on.click={sharing.copy_link()}>
         <Icon name={icons.link}/>
       </Tool>
-      <Tool label="Print the build sheet" on.click={build_sheet.print()}>
+      <Tool label="Print the build sheet" on.click={paper.print_sheet()}>
         <Icon name={icons.printer}/>
       </Tool>
     </div>
