@@ -17,14 +17,14 @@ pub view FigureField(figure: Figure, count: Int, on.accept: Int) {
     match event.key {
       "ArrowUp" => step(typed, 1.0, event)
       "ArrowDown" => step(typed, -1.0, event)
-      "Backspace" | "Delete" if not sight.shows_focused_field() => event.prevent_default()
+      "Backspace" | "Delete" => sight.admits(:edit_field, event)
       else => {}
     }
   }
 
   fn step(typed: Str, steps: F64, event: KeyEvent) {
     if event.ctrl or event.alt or event.meta { return }
-    if not sight.shows_step() { return sight.scroll_instead(event) }
+    if not sight.admits(:step, event) { return }
     event.prevent_default()
 
     // Only a change event clears what was typed, and this step may leave the figure as it was.

@@ -72,8 +72,7 @@ fn grab(handle: Handle, event: PointerEvent) {
   if event.button == 0 { workshop.grab(handle, event.id, pointer_place(event)) }
 }
 
-// An arrow key moves whatever is selected by an inch, or by a quarter with Shift held. If that's
-// out of sight, the key is left to scroll the page.
+// An arrow key moves whatever is selected by an inch, or by a quarter with Shift held.
 pub fn nudge_by_key(event: KeyEvent) {
   handle = workshop.selected else return
   (x, y) = match event.key {
@@ -84,7 +83,7 @@ pub fn nudge_by_key(event: KeyEvent) {
     else => return
   }
 
-  if not sight.shows_selected() { return }
+  if not sight.admits(:nudge, event) { return }
   event.prevent_default()
   event.stop_propagation()
   _ = workshop.nudge(handle, Vector { x, y } * if event.shift { 0.25 } else { 1.0 })

@@ -38,11 +38,7 @@ pub view MaterialsForm() {
       on.change={
         if value is some(chosen) { use(Materials { ..@now, bend_limit: chosen.bend_limit }) }
       }
-      on.keydown={
-        if event.key.starts_with("Arrow") and not sight.shows_focused_field() {
-          sight.scroll_instead(event)
-        }
-      }
+      on.keydown={if event.key.starts_with("Arrow") { sight.admits(:edit_field, event) }}
     >
       <option value="" disabled>"Choose a typical bend…"</option>
       for choice in Stock.all {

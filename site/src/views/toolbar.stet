@@ -29,9 +29,7 @@ pub fn run_shortcut(event: KeyEvent) {
     :undo => clubhouse.step_back()
     :redo => clubhouse.step_forward()
     :let_go => workshop.cancel_drag()
-    :remove_rail => if sight.shows_selected() and not sight.is_in_sheet_or_order() {
-      remove_selected_rail()
-    }
+    :remove_rail => if sight.admits(:remove_rail, event) { remove_selected_rail() }
   }
 }
 
