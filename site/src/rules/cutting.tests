@@ -20,7 +20,7 @@ test "the offcut is what's left after one more kerf, or nothing" {
   expect offcuts([955], 4) == [1] and offcuts([956], 4) == [0] and offcuts([958], 4) == [0]
 }
 
-// The ticket's carpenter, who lays the pieces along each board to see if there's room.
+// A carpenter takes the longest piece first, and lays it along each board to see if there's room.
 fn carpenters_count(lengths: [Size], length: Int, kerf: Int) -> Int {
   var boards = List<List<Size>>()
   for next in lengths.sorted().reversed() {

@@ -24,11 +24,11 @@ pub data Materials {
 
 pub Materials is Json
 
-// These limits are only starting points, since boards vary.
-pub table Stock | title: Str          | bend_limit: BendLimit {
-  rubber        | "Rubber edging"     | 12
-  bender_board  | "Bender board"      | 24
-  plywood       | "Laminated plywood" | 36
-  kerfed        | "Kerfed 2×4"        | 60
-  composite     | "Composite decking" | 144
+// What rails are often made of. These limits are only starting points, since boards vary.
+pub table TypicalMaterial | title: Str          | bend_limit: BendLimit {
+  rubber                  | "Rubber edging"     | 12
+  bender_board            | "Bender board"      | 24
+  plywood                 | "Laminated plywood" | 36
+  kerfed                  | "Kerfed 2×4"        | 60
+  composite               | "Composite decking" | 144
 }

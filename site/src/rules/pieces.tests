@@ -33,7 +33,7 @@ test "from trimmed four-foot boards, the piece before the last can be under two 
   expect listed(:horseshoe, 0, 4, trim: 6)[2..] == [`1A-3 3' 0"`, `1A-4 1' 6"`, `1A-5 2' 0"`]
 }
 
-// The ticket's three steps, one after another.
+// Lays whole boards, adds what fits of the spare, and then makes the last piece up to two feet.
 fn by_hand(length: Int, board: Int, spare: Int) -> List<Int> {
   var lengths = List<Int>(), left = length
   while left > board {

@@ -157,7 +157,8 @@ test "a wall from edge to edge leaves a way round its end, by which a putt can e
   expect (try Survey.of(layout)).drop_count > 0 and not is_shut_off(layout)
 }
 
-// Only a hand-made link has such rails. A ball's center has to be 1.59 inches from the bulge.
+// Such rails can't be shaped or come in a link, but a saved course may have them. A ball's center
+// has to be 1.59 inches from the bulge.
 test "there's no way round rails that bulge to where a ball is out" {
   (bow, is_closed) = each((4, false), (5, true))
   rails = [board(130, 0, 150, 0, bow), board(150, 0, 150, 144), board(150, 144, 130, 144, bow)]

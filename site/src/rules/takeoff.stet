@@ -88,7 +88,7 @@ fn stake_number(layout: Layout, spot: Spot) -> Int {
   1 + (stakes(layout).find(spot) else panic("every rail ends at a stake"))
 }
 
-pub data Place { mark: Text, from_left: Text, from_top: Text }
+pub data Place { name: Text, from_left: Text, from_top: Text }
 pub Place is fields.Fields
 
 pub fn places(layout: Layout) -> List<Place> {
@@ -99,7 +99,7 @@ pub fn places(layout: Layout) -> List<Place> {
 
 fn place(handle: Handle, spot: Spot) -> Place {
   Place {
-    mark: handle.title(),
+    name: handle.title(),
     from_left: tape.long(inches(spot.x)),
     from_top: tape.long(inches(spot.y)),
   }
@@ -122,7 +122,8 @@ pub fn curves(layout: Layout) -> List<Curve> {
   found
 }
 
-// A shorter rail gets closer marks, so that it has enough to bend a board to. These are in inches.
+// A shorter rail gets closer stations, so that it has enough to bend a board to. These are in
+// inches.
 table station_spacing(span: Int) -> Int {
   0..=11  => 1
   12..=35 => 3
@@ -131,7 +132,7 @@ table station_spacing(span: Int) -> Int {
 }
 
 // The inches along a string at which its rail's offset is given.
-fn marks_along(span: F64) -> List<Int> {
+fn station_distances(span: F64) -> List<Int> {
   require 3.0 <= span <= 1000.0
 
   // They're evenly spaced, at most a foot apart, and go on to the last that fits on the string.
@@ -144,7 +145,7 @@ fn marks_along(span: F64) -> List<Int> {
 }
 
 fn stations(arc: Arc) -> List<Station> {
-  marks_along(arc.span).map(along => Station {
+  station_distances(arc.span).map(along => Station {
     along: tape.long(F64(along)),
     offset: tape.short(arc.offset_at(F64(along))),
   })

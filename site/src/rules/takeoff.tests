@@ -39,28 +39,28 @@ test "a curve has an offset every so often, and says which side they're on" {
   expect offsets == [`6"`, `9½"`, `11⅜"`, `12"`, `11⅜"`, `9½"`, `6"`]
 }
 
-expect places(hook()).last() == Place { mark: "Stake 3", from_left: `8' 4"`, from_top: `5' 8"` }
+expect places(hook()).last() == Place { name: "Stake 3", from_left: `8' 4"`, from_top: `5' 8"` }
 
-fn marks_of(rail: Rail) -> List<Text> {
+fn stations_of(rail: Rail) -> List<Text> {
   curves(ten_footer([rail]))[0].stations.map(station => "{station.along} {station.offset}")
 }
 
-test "a short rail has a mark at every inch, or at every third" {
+test "a short rail has a station at every inch, or at every third" {
   // The radii are 5 and 10 inches, so the offsets are √(5² - d²) - 3 and √(10² - d²) - 6.
-  expect marks_of(board(10, 20, 18, 20, bow: 2))
+  expect stations_of(board(10, 20, 18, 20, bow: 2))
     == [`1" 1"`, `2" 1⅝"`, `3" 1⅞"`, `4" 2"`, `5" 1⅞"`, `6" 1⅝"`, `7" 1"`]
-  expect marks_of(board(10, 20, 26, 20, bow: -4))
+  expect stations_of(board(10, 20, 26, 20, bow: -4))
     == [`3" 2⅝"`, `6" 3¾"`, `9" 4"`, `1' 0" 3⅛"`, `1' 3" 1⅛"`]
 }
 
 // The string's length is in quarter inches.
-fn first_mark(string: plot.Across) -> F64? {
+fn first_station(string: plot.Across) -> F64? {
   rail = Rail { start: Spot { x: 0, y: 9 }, end: Spot { x: string, y: 9 }, bow: 4 }
   read_tape(curves(ten_footer([rail]))[0].stations[0].along)
 }
 
-test "the marks get further apart at strings of one, three and eight feet" {
-  expect [12, 47, 48, 143, 144, 383, 384].filter_map(string => first_mark(string))
+test "the stations get further apart at strings of one, three and eight feet" {
+  expect [12, 47, 48, 143, 144, 383, 384].filter_map(string => first_station(string))
     == [1.0, 1.0, 3.0, 3.0, 6.0, 6.0, 12.0]
 }
 
@@ -68,8 +68,8 @@ test "the marks get further apart at strings of one, three and eight feet" {
 
 const sixteenth = 1.0 / 16.0 + 1e-4
 
-fn find_mark(sheet: [Place], mark: Str) -> Vector? {
-  found = try sheet.first_where(it => it.mark == mark)
+fn find_place(sheet: [Place], name: Str) -> Vector? {
+  found = try sheet.first_where(it => it.name == name)
   Vector { x: try read_tape(found.from_left), y: try read_tape(found.from_top) }
 }
 
@@ -78,7 +78,7 @@ fn peg_out(sheet: [Place], curve: Curve) -> List<Vector>? {
   words = curve.directions.replace(",", "").replace(".", "")
   ["Walk", "from", "stake", first, "to", "stake", last, "and", "measure", "to", "your", hand] =
     words.words().list() else return none
-  (from, to) = (try find_mark(sheet, "Stake {first}"), try find_mark(sheet, "Stake {last}"))
+  (from, to) = (try find_place(sheet, "Stake {first}"), try find_place(sheet, "Stake {last}"))
   ahead = (to - from).unit()
 
   // Someone who walks away from the plot's left edge has its top edge on their left.
@@ -107,8 +107,8 @@ fn paced_length(arc: Arc) -> F64 {
 fn expect_true_cut(layout: Layout, rail: Rail, cut: Cut) {
   (first, last) = cut.stakes.cut_text(" to ")
   (from, to) = (Vector.at(rail.start), Vector.at(rail.end))
-  expect find_mark(places(layout), "Stake {first}") == from
-  expect find_mark(places(layout), "Stake {last else ""}") == to
+  expect find_place(places(layout), "Stake {first}") == from
+  expect find_place(places(layout), "Stake {last else ""}") == to
 
   (span, bow) = ((to - from).length(), F64(rail.bow.abs()) / 4.0)
   expect read_tape(cut.length) is some(length)
@@ -136,7 +136,7 @@ fn expect_true_pegs(green: Green, rail: Rail, pegs: [Vector]) {
 
 fn build_from_sheet(layout: Layout, green: Green) {
   (sheet, cuts, bends) = (places(layout), cut_list(layout), curves(layout))
-  expect find_mark(sheet, "Tee") == Vector.at(green.tee) and find_mark(sheet, "Cup") == green.cup
+  expect find_place(sheet, "Tee") == Vector.at(green.tee) and find_place(sheet, "Cup") == green.cup
   expect bends.size == layout.rails.count(rail => rail.bow != 0)
   expect read_tape(total_length(layout)) is some(total)
     and total.is_near(green.walls.sum(wall => paced_length(wall.arc)), sixteenth + 0.002)

@@ -29,16 +29,16 @@ pub live can_undo = @history.can_undo()
 pub live can_redo = @history.can_redo()
 
 // Makes a change as one step that can be undone. Returns false if it gave way to another tab's.
-pub fn set_course(next: Course, spares_unreadable: Bool = false) -> ignorable Bool {
+pub fn set_course(next: Course, keeps_unreadable_save: Bool = false) -> ignorable Bool {
   if next == @course { return true }
   @history.record(replace(edit @course, next))
-  save(spares_unreadable)
+  save(keeps_unreadable_save)
   next == @course
 }
 
 pub fn open(index: Size) {
   @course.open = index
-  save(spares_unreadable: true)
+  save(keeps_unreadable_save: true)
 }
 
 pub fn step_back() {
@@ -64,10 +64,11 @@ fn stored() -> Stored {
 }
 
 // What's been saved wins. A tab that was asleep may not have heard of it, so each save looks first.
-pub fn save(spares_unreadable: Bool = false) {
+// With `keeps_unreadable_save`, nothing is saved over a course that can't be read.
+pub fn save(keeps_unreadable_save: Bool = false) {
   match stored() {
     :readable(theirs) => adopt(theirs)
-    :unreadable if spares_unreadable => return
+    :unreadable if keeps_unreadable_save => return
     :unreadable | :nothing => {}
   }
 

@@ -57,7 +57,7 @@ fn receive(code: Str) {
   )
 
   // This may run as the page opens, before anyone has read that a change would replace their save.
-  if clubhouse.set_course(course, spares_unreadable: true) {
+  if clubhouse.set_course(course, keeps_unreadable_save: true) {
     toasts.show("{hole.name} was added to your course.", kind: :success)
   }
 }

@@ -92,12 +92,12 @@ view Drawing(layout: Layout, makeups: List<Makeup>) {
 
 view Places(layout: Layout) {
   live columns = [
-    column("mark", "Mark", sortable: false),
+    column("name", "Mark", sortable: false),
     measure("from_left", "From left"),
     measure("from_top", "From top"),
   ]
   live table =
-    data_table.table(takeoff.places(layout), place => place.mark, @columns, query: one_page)
+    data_table.table(takeoff.places(layout), place => place.name, @columns, query: one_page)
 
   <div class="places">
     <h3>"1. Set the stakes"</h3>

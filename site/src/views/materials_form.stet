@@ -1,4 +1,4 @@
-import ../rules/materials { Materials, Stock, Tenths }
+import ../rules/materials { Materials, Tenths, TypicalMaterial }
 import ../rules/layout { Layout }
 import ../state/workshop
 import ./figure_field { FigureField }
@@ -8,7 +8,7 @@ fn use(materials: Materials) { workshop.set_layout(Layout { ..workshop.layout, m
 
 pub view MaterialsForm() {
   live now = workshop.layout.materials
-  live stock = Stock.all.first_where(stock => stock.bend_limit == @now.bend_limit)
+  live typical = TypicalMaterial.all.first_where(it => it.bend_limit == @now.bend_limit)
 
   <section class="panel fields" aria-label="Materials">
     <h2>"Materials"</h2>
@@ -34,14 +34,14 @@ pub view MaterialsForm() {
     />
     <select
       aria-label="Rail stock"
-      value={@stock}
+      value={@typical}
       on.change={
         if value is some(chosen) { use(Materials { ..@now, bend_limit: chosen.bend_limit }) }
       }
       on.keydown={if event.key.starts_with("Arrow") { sight.admits(:edit_field, event) }}
     >
       <option value="" disabled>"Choose a typical bend…"</option>
-      for choice in Stock.all {
+      for choice in TypicalMaterial.all {
         <option value={choice.name}>"{choice.title} bends to about {choice.bend_limit} in"</option>
       }
     </select>
