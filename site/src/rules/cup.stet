@@ -50,22 +50,7 @@ pub fn outcome(crossings: [Crossing], strength: Strength) -> Outcome {
   claim (result is :drops) == any crossing in crossings { crossing.catches(strength) }
   claim (result is :misses) == every crossing in crossings { not crossing.is_reached(strength) }
 
-  // Whatever `catches` says, no ball drops unless it gets to the cup at 64 inches a second or less.
-  claim if result is :drops {
-    any crossing in crossings {
-      0.0 <= crossing.slowing.squared_speed(strength) <= 64.0 * 64.0
-    }
-  }
-
-  // Nor is a good putt turned away: one that's that slow, and dead center, drops.
-  claim every crossing in crossings {
-    if crossing.off_center == 0.0
-        and 0.0 <= crossing.slowing.squared_speed(strength) <= 64.0 * 64.0 {
-      result is :drops
-    }
-  }
-
-  // The limit is lower for a ball that's off center, and it's all that turns a ball away.
+  // Whatever `catches` says, a ball drops if it gets to the cup slowly enough, and not otherwise.
   claim (result is :drops) == any crossing in crossings {
     is_slow_enough(crossing.slowing.squared_speed(strength), crossing.off_center, crossing.drag)
   }

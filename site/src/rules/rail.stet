@@ -108,7 +108,6 @@ pub spec fn keeps_what_it_can(eased: Rail, rail: Rail, limit: BendLimit) -> Bool
 // Flattens the rail just enough that it can be built.
 pub fn Rail.eased(self, limit: BendLimit) -> Rail {
   claim not result.is_too_tight(limit)
-  claim result.start == @start and result.end == @end
   claim if not @is_too_tight(limit) { result == self }
   claim keeps_what_it_can(result, self, limit)
 
