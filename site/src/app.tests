@@ -1,5 +1,5 @@
 import test_tabs { css, open_tab }
-import ./page_helpers { link_to, score }
+import ./page_helpers { enter, link_to, purchases, score }
 import ./rules/course { Hole }
 import ./rules/helpers { Clutter }
 import ./rules/materials { Materials }
@@ -27,6 +27,29 @@ test "the first hole is rated, and its widest run is drawn" {
 
   // Another 55 aims drop, which is more than the plan draws.
   expect tab.count(css("#plan .other")) == 48
+}
+
+test "the example in README.md runs as it's shown" {
+  set_time_limit(120s)
+  tab = open_tab("/")
+  expect score(tab)[..3] == ["Friendly", "9.75°", "336 of 36,000"]
+  tab.click("Rail A bend")
+  expect tab.value("Bow") == "60"
+  enter(tab, "Bow", "50")
+  expect tab.is_visible(`22' 6½" long`)
+  expect score(tab) == ["Tough", "1.5°", "81 of 36,000", "75.5° left of the cup", "10.5 ft/s"]
+
+  expect tab.texts(css(".cuts p strong")) == [`52' 7¼"`]
+  expect tab.texts(css(".pieces tbody tr:first-child td"))
+    == ["A", `1A-1 12' 0" 1A-2 10' 8½"`, `12' 0" from stake 1`]
+  tab.click("Print this sheet")
+
+  tab.click("Lumber order")
+  enter(tab, "Price per board", "9.50")
+  expect purchases(tab)[1..] == ["16", "12 ft", "$152.00", "$152.00"]
+  expect tab.is_visible("Total: 16 boards, for 23 pieces")
+  expect tab.has_text(css("#order .fault"), "Hole 3, Keyhole. Unbuildable. Rail F")
+  tab.click("Print the order")
 }
 
 test "the page fits a phone" {
